@@ -1,0 +1,32 @@
+fn kitchen_for(seed: u32) -> List<Thing> {
+  var rng = random.new(seed)
+  furnish(edit rng)
+}
+
+test "every kitchen has a table, a shelf and two curtains, all inside the room" (seed: u32) {
+  things = kitchen_for(seed)
+  expect things.count(thing => thing.kind == :table) == 1
+  expect things.count(thing => thing.kind == :curtain) == 2
+  expect things.any(thing => thing.kind is :long_shelf | :short_shelf)
+  expect things.all(thing => room.whole.contains(thing.box()))
+}
+
+table may_overlap(back: Kind, front: Kind) -> Bool {
+  :chair          | :table   => true
+  :window or :rod | :curtain => true
+  _               | _        => false
+}
+
+test "things overlap only where a chair is tucked in or a curtain hangs" (seed: u32) {
+  things = kitchen_for(seed)
+  for i, front in things {
+    for back in things[..i] {
+      if back.box().overlaps(front.box()) { expect may_overlap(back.kind, front.kind) }
+    }
+  }
+}
+
+test "a seed always gives the same kitchen, and the next seed gives another" (seed: u16) {
+  expect kitchen_for(seed) == kitchen_for(seed)
+  expect kitchen_for(seed) != kitchen_for(u32(seed) + 1)
+}
