@@ -100,7 +100,7 @@ fn Fitter.fit_washing(edit self, left: Int) {
   @arrange(crockery, middle - 36, 30, top)
   @arrange(kitchenware, middle + 36, 30, top)
 
-  hem = lowest_hanging - @rng.below(24)
+  hem = lowest_hanging - @rng.below(32)
   _ = @stand(:window, middle, hem - 6)
   curtain = Thing {
     kind: :curtain,

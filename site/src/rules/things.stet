@@ -1,5 +1,6 @@
 // The things that a kitchen can hold.
 import ./rect { Rect }
+import ./room
 
 // A thing is drawn inside a box of this width and height. From its top down to `solid_to`, it
 // fills that box from side to side, apart from a rim. That's 0 for a thing that's too small or too
@@ -50,7 +51,16 @@ pub fn Kind.is_landmark(self) -> Bool { self is :table | :long_shelf | :short_sh
 // Which of its kitchen's three colors a thing is painted.
 pub type Tone = first | second | third
 
-pub data Thing { kind: Kind, left: Int, top: Int, tone: Tone = :first, is_flipped: Bool = false }
+pub type Across = Int where 0 <= it <= room.width
+pub type Down = Int where 0 <= it <= room.height
+
+pub data Thing {
+  kind: Kind,
+  left: Across,
+  top: Down,
+  tone: Tone = :first,
+  is_flipped: Bool = false,
+}
 
 // Nothing of the thing is drawn outside this.
 pub fn Thing.box(self) -> Rect { Rect.sized(@left, @top, @kind.width, @kind.height) }
