@@ -1,0 +1,89 @@
+// One stop of the elevator: a kitchen, the view that the doors show, and where the frame starts.
+import random { Rng }
+import ./frame { Frame }
+import ./kitchen
+import ./rect { Rect, Side }
+import ./room
+import ./things { Thing }
+import ./view { EdgeKind, Pattern }
+
+pub table Start | sign: Int {
+  wide          | 1
+  tight         | -1
+}
+
+// How far an edge of the frame starts from the truth. Each edge has its own distance, so the frame
+// doesn't give away the view's middle or its shape.
+pub type Distance = Int where 12 <= it <= 30
+pub data Distances { left: Distance, top: Distance, right: Distance, bottom: Distance }
+
+pub fn Distances.random(edit rng: Rng) -> Distances {
+  Distances {
+    left: rng.between(12, 30),
+    top: rng.between(12, 30),
+    right: rng.between(12, 30),
+    bottom: rng.between(12, 30),
+  }
+}
+
+pub fn Distances.of(self, side: Side) -> Distance {
+  match side {
+    :left => @left
+    :top => @top
+    :right => @right
+    :bottom => @bottom
+  }
+}
+
+pub type Stop {
+  pub readonly things: List<Thing>,
+  pub readonly shown: Rect,
+  pub readonly pattern: Pattern,
+  pub readonly start: Start,
+  pub readonly distances: Distances,
+}
+  claim view.is_fair(@shown, @pattern, @things)
+
+// Makes up kitchens until one has a fair view with this pattern, as about one in four does.
+pub fn Stop.new(edit rng: Rng, pattern: Pattern, start: Start, distances: Distances) -> Stop {
+  claim result.pattern == pattern and result.start == start and result.distances == distances
+
+  loop {
+    things = kitchen.furnish(edit rng)
+    shown = view.find(edit rng, pattern, things) else continue
+    return Stop { things, shown, pattern, start, distances }
+  }
+}
+
+pub fn Stop.first_frame(self) -> Frame {
+  claim every side: Side {
+    result.rect.overshoot(@shown, side)
+      == if @start == :wide { @distances.of(side) } else { -@distances.of(side) }
+  }
+
+  Frame(Rect {
+    left: @shown.left - @start.sign * @distances.left,
+    top: @shown.top - @start.sign * @distances.top,
+    right: @shown.right + @start.sign * @distances.right,
+    bottom: @shown.bottom + @start.sign * @distances.bottom,
+  })
+}
+
+// Two edges cut through something and two cross bare wall, as the pattern says.
+pub proof fn has_both_kinds_of_edge(stop: Stop) {
+  claim every side: Side {
+    view.has_kind(stop.shown, side, stop.pattern.kind_of(side), stop.things)
+  }
+
+  claim every kind: EdgeKind {
+    Side.all.count(side => stop.pattern.kind_of(side) == kind) == 2
+  }
+}
+
+// Neither the room's sides nor the frame's least size keeps a player from being wrong by 40 cm,
+// outward or inward, on all four edges at once.
+pub proof fn leaves_room_to_err(stop: Stop, guess: Rect) {
+  require room.whole.grown(1000).contains(guess) and room.whole.grown(1000).overlaps(guess)
+  require every side: Side { -40 <= guess.overshoot(stop.shown, side) <= 40 }
+  claim frame.fits(guess)
+}
