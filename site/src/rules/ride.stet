@@ -1,6 +1,7 @@
 // A ride visits four kitchens, which are planned together so that nothing but memory can tell the
 // cutting edges from the clear ones.
 import random
+import ./decor { Decor }
 import ./rect { Side }
 import ./stop { Distances, Start, Stop }
 import ./view { EdgeKind, Pattern }
@@ -31,16 +32,17 @@ pub fn Ride.new(number: RideNumber) -> Ride {
   claim result.number == number
 
   var rng = random.new(number)
+  decors = decor.pick(edit rng, floors)
   for_wide = Pattern.all[rng.below(Pattern.all.size)]
   for_tight = Pattern.all[rng.below(Pattern.all.size)]
   cutting = Distances.random(edit rng)
   clear = Distances.random(edit rng)
 
   var stops: List<Stop> = [
-    plan(edit rng, for_wide, :wide, cutting, clear),
-    plan(edit rng, view.opposite(for_wide), :wide, cutting, clear),
-    plan(edit rng, for_tight, :tight, cutting, clear),
-    plan(edit rng, view.opposite(for_tight), :tight, cutting, clear),
+    plan(edit rng, decors[0], for_wide, :wide, cutting, clear),
+    plan(edit rng, decors[1], view.opposite(for_wide), :wide, cutting, clear),
+    plan(edit rng, decors[2], for_tight, :tight, cutting, clear),
+    plan(edit rng, decors[3], view.opposite(for_tight), :tight, cutting, clear),
   ]
   rng.shuffle(edit stops)
   Ride { number, stops }
@@ -50,6 +52,7 @@ pub fn Ride.new(number: RideNumber) -> Ride {
 // cancels it.
 fn plan(
   edit rng: random.Rng,
+  scheme: Decor,
   pattern: Pattern,
   start: Start,
   cutting: Distances,
@@ -68,5 +71,5 @@ fn plan(
     bottom: if pattern.kind_of(:bottom) == :cutting { cutting.bottom } else { clear.bottom },
   }
 
-  Stop(edit rng, pattern, start, distances)
+  Stop(edit rng, scheme, pattern, start, distances)
 }

@@ -20,3 +20,8 @@ test "any floor may start either way, with any pattern" {
 
   expect seen.size == 8 and patterns.size == 6
 }
+
+test "the four kitchens have four colors, and none has the lobby's" (number: RideNumber) {
+  decors = Set.of(Ride(number).stops.map(stop => stop.decor))
+  expect decors.size == 4 and not decors.has(decor.lobby)
+}

@@ -1,5 +1,6 @@
 // One stop of the elevator: a kitchen, the view that the doors show, and where the frame starts.
 import random { Rng }
+import ./decor { Decor }
 import ./frame { Frame }
 import ./kitchen
 import ./rect { Rect, Side }
@@ -37,6 +38,7 @@ pub fn Distances.of(self, side: Side) -> Distance {
 
 pub type Stop {
   pub readonly things: List<Thing>,
+  pub readonly decor: Decor,
   pub readonly shown: Rect,
   pub readonly pattern: Pattern,
   pub readonly start: Start,
@@ -45,13 +47,19 @@ pub type Stop {
   claim view.is_fair(@shown, @pattern, @things)
 
 // Makes up kitchens until one has a fair view with this pattern, as about one in four does.
-pub fn Stop.new(edit rng: Rng, pattern: Pattern, start: Start, distances: Distances) -> Stop {
+pub fn Stop.new(
+  edit rng: Rng,
+  decor: Decor,
+  pattern: Pattern,
+  start: Start,
+  distances: Distances,
+) -> Stop {
   claim result.pattern == pattern and result.start == start and result.distances == distances
 
   loop {
     things = kitchen.furnish(edit rng)
     shown = view.find(edit rng, pattern, things) else continue
-    return Stop { things, shown, pattern, start, distances }
+    return Stop { things, decor, shown, pattern, start, distances }
   }
 }
 
