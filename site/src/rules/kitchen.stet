@@ -174,6 +174,7 @@ fn Fitter.arrange(edit self, choices: [Kind], middle: Int, width: Int, surface: 
   var row = List<Kind>(), free = width
   for kind in @rng.sample(choices, choices.size) {
     if kind.width + 2 * row.size > free { continue }
+    if not kind.may_repeat() and @things.any(thing => thing.kind == kind) { continue }
     row.push(kind)
     free -= kind.width
   }

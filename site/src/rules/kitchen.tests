@@ -30,3 +30,9 @@ test "a seed always gives the same kitchen, and the next seed gives another" (se
   expect kitchen_for(seed) == kitchen_for(seed)
   expect kitchen_for(seed) != kitchen_for(u32(seed) + 1)
 }
+
+test "no kitchen has two radios, or two teapots" (seed: u32) {
+  things = kitchen_for(seed)
+  kind = each(Kind.radio, Kind.teapot)
+  expect things.count(thing => thing.kind == kind) <= 1
+}

@@ -6,14 +6,14 @@ import ./room
 // fills that box from side to side, apart from a rim. That's 0 for a thing that's too small or too
 // open for an edge to count as cutting it.
 pub table Kind | noun: Str      | width: Int | height: Int | solid_to: Int {
-  table        | "table"        | 110        | 74          | 28
+  table        | "table"        | 110        | 74          | 26
   chair        | "chair"        | 38         | 90          | 0
   stove        | "stove"        | 60         | 88          | 84
   counter      | "counter"      | 56         | 88          | 84
   sink         | "sink"         | 108        | 88          | 84
   fridge       | "fridge"       | 62         | 146         | 138
   window       | "window"       | 76         | 98          | 96
-  curtain      | "curtain"      | 32         | 112         | 108
+  curtain      | "curtain"      | 32         | 112         | 106
   rod          | "curtain rod"  | 128        | 6           | 0
   long_shelf   | "shelf"        | 104        | 15          | 5
   short_shelf  | "shelf"        | 60         | 15          | 5
@@ -47,6 +47,9 @@ pub table Kind | noun: Str      | width: Int | height: Int | solid_to: Int {
 
 // The things that every view is cropped through at least one of.
 pub fn Kind.is_landmark(self) -> Bool { self is :table | :long_shelf | :short_shelf | :curtain }
+
+// Nobody has three radios, but anyone may have three jars.
+pub fn Kind.may_repeat(self) -> Bool { self is :jar | :bottle | :mug | :bowls | :books | :jug }
 
 // Which of its kitchen's three colors a thing is painted.
 pub type Tone = first | second | third
