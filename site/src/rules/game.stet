@@ -1,0 +1,78 @@
+// A player's way through one ride. No step changes the ride, so no thing moves between the glimpse
+// and the test.
+import ./frame { Frame }
+import ./rect { Rect, Side }
+import ./ride { Ride, floors }
+import ./stop { Stop }
+
+pub type Phase = glimpsing | framing | finished
+
+pub type Game {
+  pub readonly ride: Ride,
+  pub readonly phase: Phase,
+  pub readonly glimpsed: Int,
+  pub readonly frame: Frame,
+  pub readonly answers: List<Rect>,
+}
+  claim 0 <= @glimpsed <= floors
+  // No whole room is shown until every glimpse is over.
+  claim if @phase == :glimpsing { @answers.is_empty() } else { @glimpsed == floors }
+  // Nothing is revealed until every kitchen has its one answer.
+  claim @answers.size <= floors and (@phase == :finished) == (@answers.size == floors)
+  // Until then, the first kitchen's frame waits where it starts.
+  claim if @phase == :glimpsing { @frame == @ride.stops[0].first_frame() }
+
+pub fn Game.new(take ride: Ride) -> Game {
+  claim result.ride == ride and result.phase == :glimpsing and result.glimpsed == 0
+
+  frame = ride.stops[0].first_frame()
+  Game { ride, phase: :glimpsing, glimpsed: 0, frame, answers: [] }
+}
+
+pub fn Game.next_glimpse(self) -> read Stop? { @ride.stops.get(@glimpsed) }
+
+// The kitchens are revisited in the order that they were glimpsed, so each waits about as long.
+pub fn Game.being_framed(self) -> read Stop? {
+  if @phase != :framing { return none }
+  @ride.stops.get(@answers.size)
+}
+
+pub fn Game.finish_glimpse(edit self) {
+  claim identical(self, Game { ..old self, glimpsed: min(old @glimpsed + 1, floors) })
+
+  if @glimpsed < floors { @glimpsed += 1 }
+}
+
+pub fn Game.start_framing(edit self) {
+  claim identical(self, Game { ..old self, phase: @phase })
+
+  if @phase == :glimpsing and @glimpsed == floors { @phase = :framing }
+}
+
+pub fn Game.move_edge(edit self, side: Side, at: Int) {
+  claim identical(self, Game { ..old self, frame: @frame })
+
+  if @phase == :framing { @frame.move(side, at) }
+}
+
+// Takes the frame as this kitchen's answer, and goes on to the next.
+pub fn Game.keep_frame(edit self) {
+  claim identical(@ride, old @ride)
+  claim if old @phase == :framing {
+    @answers == old @answers + [old @frame.rect]
+  } else {
+    identical(self, old self)
+  }
+
+  claim if old @phase == :framing and @phase == :framing {
+    @frame == @ride.stops[@answers.size].first_frame()
+  }
+
+  if @phase != :framing { return }
+  @answers.push(@frame.rect)
+  if @answers.size < floors {
+    @frame = @ride.stops[@answers.size].first_frame()
+  } else {
+    @phase = :finished
+  }
+}
