@@ -40,9 +40,10 @@ pub view PlateRack() {
     <circle class="tone flat" cx={x} cy="22" r="7.5"/>
     <circle class="white flat" cx={x} cy="22" r="5.5"/>
   }
-  for x in 11..=62 by 17 {
-    <path class="white" d="M{x + 8} 53.5a3 3 0 1 1 0 5M{x} 51h10v6q0 5-5 5t-5-5z"/>
-    <circle class="white" cx={x + 5} cy="43" r="4.5"/>
+  for x in 9..=63 by 18 {
+    <path class="piping" d="M{x + 10} 50c5-1 5 7 0 6"/>
+    <path class="tone" d="M{x} 47h10v12q0 3-3 3h-4q-3 0-3-3z"/>
+    <path class="piping" d="M{x} 51m.5 0h9"/>
   }
   <path class="wood" d="M5 26h74v2H5zM5 33h74v4H5z"/>
   <rect class="wood" width="84" height="4" rx="1"/>

@@ -1,0 +1,117 @@
+// The first part of a ride: the lobby, and then a glimpse of each floor.
+import random
+import ../art/cabin { Cabin }
+import ../art/scene { Scene }
+import ../elevator { Look }
+import ../rules/decor { Decor }
+import ../rules/kitchen
+import ../rules/rect { Rect }
+import ../rules/ride { floors }
+import ../rules/things { Thing }
+import ../session
+
+// In the lobby, the doors stand open on a kitchen that's never tested.
+const sample_view = Rect.sized(122, 34, 372, 279)
+
+fn sample_kitchen() -> List<Thing> {
+  var rng = random.new(3)
+  kitchen.furnish(edit rng)
+}
+
+pub view Glimpses() {
+  live sample = sample_kitchen()
+  live label = if elevator.showing is some(stop) {
+    "The doors are open on the {stop.decor.name} kitchen"
+  } else if elevator.is_in_lobby {
+    "The doors are open on a sample kitchen"
+  } else {
+    "The doors are shut"
+  }
+
+  <main class="glimpses">
+    <header>
+      if elevator.is_in_lobby { <Welcome/> } else { <Progress/> }
+    </header>
+    <div class="shaft">
+      <Cabin needle={elevator.needle} opening={elevator.opening} label={@label}>
+        if elevator.showing is some(stop) {
+          <Doorway things={stop.things} decor={stop.decor} part={stop.shown}/>
+        } else if elevator.is_in_lobby {
+          <Doorway things={@sample} decor={decor.lobby} part={sample_view}/>
+        }
+      </Cabin>
+    </div>
+    <Controls/>
+  </main>
+}
+
+view Doorway(things: [Thing], decor: Decor, part: Rect) {
+  <svg class="doorway" width="480" height="360" viewBox={scene.view_box(part)}>
+    <Scene things={things} decor={decor}/>
+  </svg>
+}
+
+view Welcome() {
+  <p class="eyebrow">"A two-minute memory experiment"</p>
+  <h1>"What the " <em>"Doors"</em> " Showed"</h1>
+  <p class="lead">
+    "This elevator stops at four kitchens, for a moment each. Notice where each view ends. Afterward you’ll stand in the whole room, and frame exactly what you saw."
+  </p>
+}
+
+view Progress() {
+  live glimpsed = session.current.glimpsed
+
+  <p class="eyebrow">"Part one · The glimpses"</p>
+  <h1 aria-live="polite">
+    if elevator.visit_next_floor.running {
+      "Floor {@glimpsed + 1} of {floors}"
+    } else {
+      "{@glimpsed} of {floors} seen"
+    }
+  </h1>
+  <p class="lead">
+    if @glimpsed < floors {
+      "Take in the whole doorway. Remember where the view ends at the left, the right, the top and the bottom."
+    } else {
+      "Now visit the same kitchens again, with the whole room in sight. Nothing in them has moved."
+    }
+  </p>
+}
+
+view Controls() {
+  live glimpsed = session.current.glimpsed
+  live is_moving = elevator.visit_next_floor.running
+
+  fn go() {
+    Window.scroll_into_view("cabin")
+    elevator.visit_next_floor()
+  }
+
+  <div class="controls">
+    // A disabled button would lose the focus, and Space couldn't call the next floor.
+    <button class="primary call" aria-disabled={@is_moving} on.click={go()}>
+      if @is_moving {
+        "Watch the doors"
+      } else if elevator.is_in_lobby {
+        "Start the ride"
+      } else {
+        "Up to floor {@glimpsed + 1}"
+      }
+    </button>
+    if elevator.is_in_lobby { <LookChooser/> }
+  </div>
+}
+
+view LookChooser() {
+  <div class="setting">
+    <span id="look-label">"The doors stay open for"</span>
+    <div class="segmented" role="group" aria-labelledby="look-label">
+      for look in Look.all {
+        <button aria-pressed={look == elevator.look} on.click={elevator.choose_look(look)}>
+          {look.title}
+        </button>
+      }
+    </div>
+  </div>
+}

@@ -1,0 +1,74 @@
+import test_tabs { BrowserTab, becomes_true, css, open_tab, wait }
+import ../helpers { glimpse_next, open_ride }
+import ../rules/ride { Ride }
+
+with test_tabs
+
+fn is_fully_open(tab: BrowserTab) -> Bool {
+  style = tab.attribute(css("#cabin > svg"), "style") else ""
+  style.replace(" ", "").replace(";", "") == "--opening:1"
+    and tab.count(css(".scene:not(.decor-cream)")) == 1
+}
+
+// Watches the doors for eight seconds, and counts the tenths for which they stand open.
+fn tenths_open(tab: BrowserTab) -> Int {
+  var tenths = 0
+  for _ in 0..80 {
+    wait(100ms)
+    if is_fully_open(tab) { tenths += 1 }
+  }
+
+  tenths
+}
+
+test "each floor shows just its view, and nothing is behind the doors between floors" {
+  tab = open_ride(1)
+  for floor, stop in Ride(1).stops {
+    tab.click(if floor == 0 { "Start the ride" } else { "Up to floor {floor + 1}" })
+    expect becomes_true(4s, () => is_fully_open(tab))
+    shown = stop.shown
+    expect tab.attribute(css(".doorway"), "viewBox")
+      == "{shown.left} {shown.top} {shown.right - shown.left} {shown.bottom - shown.top}"
+    expect tab.count(css(".decor-{stop.decor.name} .thing")) == stop.things.size
+    expect tab.texts(css("h1")) == ["Floor {floor + 1} of 4"]
+    expect tab.texts(css(".floor-lamp.lit")) == ["{floor + 1}"]
+    wait(4s)
+    expect tab.count(css(".scene")) == 0 and tab.texts(css("h1")) == ["{floor + 1} of 4 seen"]
+  }
+}
+
+// The doors are open for up to two frames more: one as they arrive, and one before they set off.
+test "the doors stay open for as long as was chosen" {
+  (choice, tenths) = each(("1 second", 10), ("2 seconds", 20), ("4 seconds", 40))
+  tab = open_ride(1)
+  tab.click(choice)
+  tab.click("Start the ride")
+  expect tenths <= tenths_open(tab) <= tenths + 3
+  expect not tab.is_visible(choice)
+}
+
+test "pressing the button again on the way doesn't skip a floor" {
+  tab = open_ride(1)
+  tab.double_click(css(".call"))
+  wait(2s)
+  tab.press("space")
+  wait(15s)
+  expect tab.texts(css("h1")) == ["1 of 4 seen"]
+  expect tab.is_focused("Up to floor 2")
+}
+
+test "a glimpse waits while the tab is hidden" {
+  tab = open_ride(1)
+  tab.click("Start the ride")
+  wait(1s)
+  tab.hide()
+  wait(1m)
+  tab.show()
+  expect tenths_open(tab) >= 20
+}
+
+test "a link with no such ride still gets a ride" {
+  tab = open_tab("/?ride={each("0", "1000000", "soup", "")}")
+  glimpse_next(tab)
+  expect tab.is_visible("1 of 4 seen")
+}

@@ -1,0 +1,13 @@
+// The game that's being played.
+import router
+import ./rules/game { Game }
+import ./rules/ride { Ride, RideNumber }
+
+pub var current = Game(Ride(linked_number() else random_number()))
+
+// A link such as ?ride=1234 gives a friend the same kitchens.
+fn linked_number() -> RideNumber? { RideNumber.of(try (try router.query("ride")).to_int()) }
+
+fn random_number() -> RideNumber { 1 + Random.below(999_999) }
+
+pub fn finish_glimpse() { @current.finish_glimpse() }
