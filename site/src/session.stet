@@ -1,6 +1,7 @@
 // The game that's being played.
 import router
 import ./rules/game { Game }
+import ./rules/rect { Side }
 import ./rules/ride { Ride, RideNumber }
 
 pub var current = Game(Ride(linked_number() else random_number()))
@@ -11,3 +12,6 @@ fn linked_number() -> RideNumber? { RideNumber.of(try (try router.query("ride"))
 fn random_number() -> RideNumber { 1 + Random.below(999_999) }
 
 pub fn finish_glimpse() { @current.finish_glimpse() }
+pub fn start_framing() { @current.start_framing() }
+pub fn move_edge(side: Side, at: Int) { @current.move_edge(side, at) }
+pub fn keep_frame() { @current.keep_frame() }

@@ -10,6 +10,10 @@ import ./trinkets
 
 pub fn view_box(part: Rect) -> Text { "{part.left} {part.top} {part.width()} {part.height()}" }
 
+pub fn outline(part: Rect) -> Text {
+  "M{part.left} {part.top}H{part.right}V{part.bottom}H{part.left}z"
+}
+
 pub view Scene(things: [Thing], decor: Decor) {
   <g class="scene decor-{decor.name}">
     <Room/>

@@ -84,6 +84,7 @@ view Controls() {
   live is_moving = elevator.visit_next_floor.running
 
   fn go() {
+    if @glimpsed == floors { return session.start_framing() }
     Window.scroll_into_view("cabin")
     elevator.visit_next_floor()
   }
@@ -95,6 +96,8 @@ view Controls() {
         "Watch the doors"
       } else if elevator.is_in_lobby {
         "Start the ride"
+      } else if @glimpsed == floors {
+        "Revisit the kitchens"
       } else {
         "Up to floor {@glimpsed + 1}"
       }

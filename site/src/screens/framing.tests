@@ -1,0 +1,134 @@
+import test_tabs { BrowserTab, css, wait }
+import ../helpers { keep_frame, open_ride, reach_framing, rect_drawn }
+import ../rules/rect { Rect, Side }
+import ../rules/ride { Ride }
+
+with test_tabs
+
+const room_picture = css("svg.room")
+
+fn framing_tab() -> BrowserTab {
+  tab = open_ride(1)
+  reach_framing(tab)
+  tab
+}
+
+fn frame_of(tab: BrowserTab) -> Rect { rect_drawn(tab, ".frame") }
+
+// What's drawn of the one kitchen on the page: each thing's kind, place, color and direction.
+fn things_drawn(tab: BrowserTab) -> List<Text> {
+  List.filled_by(tab.count(css(".thing")), i => {
+    thing = ".scene > svg:nth-of-type({i + 1})"
+    parts = ["data-kind", "x", "y", "class"].filter_map(name => tab.attribute(css(thing), name))
+    "{parts.join(" ")} {tab.attribute(css("{thing} > g"), "transform") else ""}"
+  })
+}
+
+test "every thing is drawn in the whole room just where it was in the glimpse" {
+  tab = open_ride(2)
+  var glimpses = List<List<Text>>()
+  for _ in 0..4 {
+    tab.click(css(".call"))
+    wait(3s)
+    glimpses.push(things_drawn(tab))
+    wait(3s)
+  }
+
+  tab.click("Revisit the kitchens")
+  wait(1s)
+  for floor, stop in Ride(2).stops {
+    expect things_drawn(tab) == glimpses[floor] and glimpses[floor].size == stop.things.size
+    for i, thing in stop.things {
+      expect glimpses[floor][i].starts_with("{thing.kind.name} {thing.left} {thing.top} ")
+    }
+
+    expect tab.texts(css("h1")) == ["What did you see of the {stop.decor.name} kitchen?"]
+    expect frame_of(tab) == stop.first_frame().rect
+    keep_frame(tab)
+  }
+}
+
+test "the arrow keys move an edge along its own direction, and Shift takes long steps" {
+  tab = framing_tab()
+  was = frame_of(tab)
+  tab.press_in("Left edge", "left")
+  tab.press_in("Left edge", "up")
+  tab.press_in("Right edge", "shift+right")
+  tab.press_in("Top edge", "down")
+  tab.press_in("Bottom edge", "shift+up")
+  expect frame_of(tab)
+    == Rect { left: was.left - 1, top: was.top + 1, right: was.right + 10, bottom: was.bottom - 10 }
+  expect tab.attribute("Left edge", "aria-valuenow") == "{was.left - 1}"
+  expect tab.attribute("Top edge", "aria-valuenow") == "{336 - was.top - 1}"
+}
+
+// Presses 3 cm outside the middle of an edge, and returns that point.
+fn press_edge(tab: BrowserTab, side: Side) -> (F64, F64) {
+  line = frame_of(tab).grown(3).line(side)
+  (x, y) = (F64(line.left + line.right) / 2.0, F64(line.top + line.bottom) / 2.0)
+  area = tab.bounding_box(css(".editor"))
+  tab.point_at(css(".editor"), x * area.width / 560.0, y * area.height / 336.0)
+  tab.pointer_down()
+  (x, y)
+}
+
+test "a dragged edge moves as far as the pointer does, alone, until it's let go" {
+  set_time_limit(120s)
+  tab = framing_tab()
+  tab.resize(each(1280, 390), 800)
+  for side in Side.all {
+    was = frame_of(tab)
+    (x, y) = press_edge(tab, side)
+    tab.point_at(room_picture, x + 17.0, y - 9.0)
+    tab.pointer_up()
+    tab.point_at(room_picture, 5.0, 5.0)
+    expect frame_of(tab)
+      == was.with_edge(side, was.edge(side) + if side.is_upright() { 17 } else { -9 })
+  }
+}
+
+test "an edge that's dragged too far stops, and can be picked up again" {
+  tab = framing_tab()
+  was = frame_of(tab)
+  (_, y) = press_edge(tab, :left)
+  tab.point_at(room_picture, 559.0, y)
+  tab.pointer_up()
+  expect frame_of(tab) == Rect { ..was, left: was.right - 28 }
+  _ = press_edge(tab, :left)
+  tab.point_at(room_picture, -30.0, y)
+  tab.pointer_up()
+  expect frame_of(tab) == Rect { ..was, left: 0 }
+}
+
+test "Escape puts a dragged edge back" {
+  tab = framing_tab()
+  was = frame_of(tab)
+  (x, y) = press_edge(tab, :right)
+  tab.point_at(room_picture, x - 20.0, y)
+  expect frame_of(tab).right == was.right - 20
+  tab.press("escape")
+  tab.point_at(room_picture, x - 30.0, y)
+  tab.pointer_up()
+  expect frame_of(tab) == was
+}
+
+test "a second finger doesn't take over a drag, and a canceled touch puts the edge back" {
+  tab = framing_tab()
+  was = frame_of(tab)
+  scale = tab.bounding_box(css(".editor")).width / 560.0
+  y = F64(was.top + was.bottom) / 2.0 * scale
+  tab.finger_down(css(".editor"), F64(was.left) * scale, y)
+  tab.finger_down(css(".editor"), F64(was.right) * scale, y, finger: 2)
+  tab.finger_move(css(".editor"), F64(was.right - 30) * scale, y, finger: 2)
+  tab.finger_move(css(".editor"), F64(was.left + 20) * scale, y)
+  expect frame_of(tab) == Rect { ..was, left: was.left + 20 }
+  tab.cancel_touch()
+  expect frame_of(tab) == was
+}
+
+test "a double click answers for only one kitchen" {
+  tab = framing_tab()
+  tab.double_click("That’s what I saw")
+  wait(2s)
+  expect tab.texts(css(".eyebrow")) == ["Part two · Floor 2 of 4"]
+}
