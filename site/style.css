@@ -32,7 +32,7 @@
     var(--night);
 }
 
-h1, h2 { margin: 0; font-weight: 500; line-height: 1.08; letter-spacing: -0.01em; text-wrap: balance; }
+h1, h2 { margin: 0; font-family: var(--font-heading); font-weight: 500; line-height: 1.08; letter-spacing: -0.01em; text-wrap: balance; }
 p { margin: 0; }
 
 .eyebrow { color: var(--brass); font-size: 0.78rem; font-weight: 600; letter-spacing: 0.16em; text-transform: uppercase; }
@@ -55,3 +55,8 @@ button.call {
   &:hover { background: #ecc873; }
   &[aria-disabled="true"] { background: var(--muted); color: var(--muted-foreground); opacity: 1; }
 }
+
+/* One color always means too wide or imagined, and the other too tight or lost. */
+.outward { --lean: #ff8cb8; color: var(--lean); }
+.inward { --lean: #72c6ff; color: var(--lean); }
+.level { --lean: var(--foreground); color: var(--lean); }

@@ -1,5 +1,6 @@
 import ./screens/framing { Framing }
 import ./screens/glimpses { Glimpses }
+import ./screens/results { Reveal }
 import ./session
 
 view Page() {
@@ -8,6 +9,8 @@ view Page() {
   <div class="dark building">
     if session.current.being_framed() is some(stop) {
       <Framing key={@floor} stop={stop} floor={@floor}/>
+    } else if session.current.phase == :finished {
+      <Reveal/>
     } else {
       <Glimpses/>
     }

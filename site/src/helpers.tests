@@ -1,6 +1,7 @@
 // Steps that the page's tests share.
 import test_tabs { BrowserTab, css, open_blank_tab, wait }
-import ./rules/rect { Rect }
+import ./rules/rect { Rect, Side }
+import ./rules/ride { Ride }
 
 pub fn open_ride(number: Int) -> BrowserTab {
   tab = open_blank_tab()
@@ -43,4 +44,35 @@ pub fn rect_drawn(tab: BrowserTab, selector: Str) -> Rect {
     .filter_map(word => word.to_int())
   [left, top, right, bottom] = numbers else panic("its outline has another form")
   Rect { left, top, right, bottom }
+}
+
+// Moves the frame's edges by the keyboard.
+fn set_frame(tab: BrowserTab, wanted: Rect) {
+  for side in Side.all {
+    distance = wanted.edge(side) - rect_drawn(tab, ".frame").edge(side)
+    (back, forth) = if side.is_upright() { ("left", "right") } else { ("up", "down") }
+    arrow = if distance < 0 { back } else { forth }
+    tab.focus("{side.title} edge")
+    for _ in 0..distance.abs() / 10 { tab.press("shift+{arrow}") }
+    for _ in 0..distance.abs() % 10 { tab.press(arrow) }
+  }
+}
+
+// How far outside the truth the left, top, right and bottom edges are put, on each floor.
+pub const mixed_errors = [[32, 10, 5, -6], [-8, 0, 20, 14], [12, 9, -40, 3], [25, -4, 18, 2]]
+
+// Plays a ride from the lobby to the reveal.
+pub fn play_ride(tab: BrowserTab, number: Int, errors: [[Int; 4]]) {
+  reach_framing(tab)
+  for floor, stop in Ride(number).stops {
+    (shown, error) = (stop.shown, errors[floor])
+    set_frame(tab, Rect {
+      left: shown.left - error[0],
+      top: shown.top - error[1],
+      right: shown.right + error[2],
+      bottom: shown.bottom + error[3],
+    })
+
+    keep_frame(tab)
+  }
 }

@@ -87,6 +87,16 @@ pub fn Rect.shared_with(self, other: Rect) -> Rect {
   }
 }
 
+// The smallest rectangle that holds both.
+pub fn Rect.joined_with(self, other: Rect) -> Rect {
+  Rect {
+    left: min(@left, other.left),
+    top: min(@top, other.top),
+    right: max(@right, other.right),
+    bottom: max(@bottom, other.bottom),
+  }
+}
+
 pub fn Rect.overlaps(self, other: Rect) -> Bool { not @shared_with(other).is_empty() }
 
 // What's left once `other` is taken away, in pieces that don't overlap.

@@ -1,0 +1,65 @@
+// Puts a score's numbers into words.
+import ./score { Areas }
+import ./things { Thing }
+
+pub type Lean = outward | inward | level
+
+pub fn lean_of(overshoot: Int) -> Lean {
+  if overshoot > 0 { :outward } else if overshoot < 0 { :inward } else { :level }
+}
+
+// Only an exact nothing is called 0%.
+pub fn percent(part: Int, whole: Int) -> Text {
+  rounded = score.divide_rounded(100 * part, whole)
+  if rounded == 0 and part > 0 { "under 1%" } else { "{rounded}%" }
+}
+
+table sign_of(lean: Lean) -> Str {
+  :outward => "+"
+  :inward  => "−"
+  :level   => ""
+}
+
+pub fn signed_cm(length: Int) -> Text { "{sign_of(lean_of(length))}{length.abs()} cm" }
+
+pub fn miss(overshoot: Int) -> Text {
+  match lean_of(overshoot) {
+    :outward => "{overshoot} cm too wide"
+    :inward => "{-overshoot} cm too tight"
+    :level => "exact"
+  }
+}
+
+// Counts things by name, as in "jar ×2, clock".
+pub fn inventory(things: [Thing]) -> Text {
+  var counts = Map<Text, Int>()
+  for thing in things { counts.get_or_insert(thing.kind.noun, 0) += 1 }
+  counts.map((noun, count) => if count == 1 { noun } else { "{noun} ×{count}" }).join(", ")
+}
+
+// Names each thing once, as in "sink, table and stove".
+pub fn names(things: [Thing]) -> Text {
+  var nouns = List<Text>()
+  for thing in things {
+    if not nouns.has(thing.kind.noun) { nouns.push(thing.kind.noun) }
+  }
+
+  last = nouns.pop() else return ""
+  if nouns.is_empty() { last } else { "{nouns.join(", ")} and {last}" }
+}
+
+// A difference of less than this share of what was shown isn't worth calling a lean.
+const least_lean_percent = 3
+
+pub fn verdict(areas: Areas) -> Str {
+  gain = 100 * (areas.imagined - areas.lost)
+  if areas.imagined == 0 and areas.lost == 0 {
+    "Every edge is exactly where the doors left it. That’s a remarkable memory."
+  } else if gain >= least_lean_percent * areas.shown {
+    "You remembered more than you were shown, as people often do. The mind seems to carry a scene on past its edges, and later takes its own work for something seen."
+  } else if -gain >= least_lean_percent * areas.shown {
+    "You remembered less than you were shown. People often do the opposite, but a busy view can shrink in memory to the things that caught the eye."
+  } else {
+    "What you added and what you dropped about cancel out. People often remember more than they were shown, but on this ride you didn’t lean either way."
+  }
+}

@@ -1,0 +1,23 @@
+// The last part of a ride: how the player's frames compare with what the doors showed.
+import ../rules/score
+import ../rules/wording
+import ../session
+import ./kitchens { Kitchens }
+
+pub view Reveal() {
+  live recalls = score.recalls(session.current)
+  live areas = score.areas(@recalls)
+
+  <main class="reveal">
+    <header>
+      <p class="eyebrow">"Part three · The reveal"</p>
+      <h1 tabindex="-1" autofocus>
+        "Your memory added " <b class="outward">{wording.percent(@areas.imagined, @areas.shown)}</b>
+        " to what the doors showed, and lost "
+        <b class="inward">{wording.percent(@areas.lost, @areas.shown)}</b> "."
+      </h1>
+      <p class="lead">{wording.verdict(@areas)}</p>
+    </header>
+    <Kitchens recalls={@recalls}/>
+  </main>
+}
