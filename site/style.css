@@ -37,6 +37,7 @@ p { margin: 0; }
 
 .eyebrow { color: var(--brass); font-size: 0.78rem; font-weight: 600; letter-spacing: 0.16em; text-transform: uppercase; }
 .lead { color: var(--muted-foreground); font-size: 1.08rem; line-height: 1.55; }
+.note { max-width: 52rem; color: var(--muted-foreground); font-size: 0.9rem; }
 
 .segmented { background: var(--muted); }
 .segmented [aria-pressed="true"] { background: var(--foreground); color: var(--night); }

@@ -67,10 +67,6 @@ pub fn Recall.things_cut(self, side: Side) -> List<Thing> {
   @stop.things.filter(thing => view.cuts(@stop.shown, side, thing))
 }
 
-pub fn edges_of_kind(all: [Recall], kind: EdgeKind) -> List<Edge> {
-  all.flat_map(recall => Side.all.map(side => recall.edge(side))).filter(edge => edge.kind == kind)
-}
-
 // In square centimeters.
 pub data Areas { shown: Int, imagined: Int, lost: Int }
 
@@ -80,13 +76,6 @@ pub fn areas(all: [Recall]) -> Areas {
     imagined: all.sum(recall => recall.imagined().sum(piece => piece.area())),
     lost: all.sum(recall => recall.lost().sum(piece => piece.area())),
   }
-}
-
-// The mean of some centimeters, in millimeters.
-pub fn mean_mm(lengths: [Int]) -> Int {
-  require not lengths.is_empty()
-
-  divide_rounded(10 * lengths.sum(), lengths.size)
 }
 
 // Halves are rounded away from zero, so that rounding favors neither outward nor inward.

@@ -1,3 +1,4 @@
+import ./comparison
 import ./ride { Ride }
 
 // Plays ride 1, with `answer` choosing each frame.
@@ -20,7 +21,7 @@ fn play(answer: fn(Stop) -> Rect) -> List<Recall> {
 }
 
 fn overshoots(all: [Recall], kind: EdgeKind) -> List<Int> {
-  edges_of_kind(all, kind).map(edge => edge.overshoot)
+  comparison.group(all, kind).edges.map(edge => edge.overshoot)
 }
 
 test "a perfect memory imagines nothing and loses nothing" {
@@ -32,7 +33,7 @@ test "a perfect memory imagines nothing and loses nothing" {
 
 test "frames that are left as they start lean neither way" {
   all = play(stop => stop.first_frame().rect)
-  expect mean_mm(overshoots(all, each(EdgeKind.all))) == 0
+  expect overshoots(all, each(EdgeKind.all)).sum() == 0
 }
 
 type Error = Int where -40 <= it <= 40
@@ -72,6 +73,6 @@ test "a thing is only named if it's mostly in one rectangle and not at all in th
 }
 
 test "means are rounded alike on both sides of zero" {
-  expect mean_mm([1, 0, 0, 0]) == 3 and mean_mm([-1, 0, 0, 0]) == -3
-  expect mean_mm([10, -3, 1]) == 27
+  expect divide_rounded(10, 4) == 3 and divide_rounded(-10, 4) == -3
+  expect divide_rounded(80, 3) == 27
 }

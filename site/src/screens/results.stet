@@ -2,6 +2,7 @@
 import ../rules/score
 import ../rules/wording
 import ../session
+import ./edge_chart { EdgeChart }
 import ./kitchens { Kitchens }
 
 pub view Reveal() {
@@ -19,5 +20,6 @@ pub view Reveal() {
       <p class="lead">{wording.verdict(@areas)}</p>
     </header>
     <Kitchens recalls={@recalls}/>
+    <EdgeChart recalls={@recalls}/>
   </main>
 }

@@ -1,0 +1,22 @@
+fn group_of(overshoots: [Int]) -> Group {
+  Group {
+    edges: overshoots.map(overshoot => Edge { floor: 1, side: :left, kind: :clear, overshoot }),
+  }
+}
+
+test "wide and tight edges cancel in the lean, but not in the miss" {
+  mixed = group_of([10, -10, 7, -1])
+  expect mixed.mean_overshoot() == 2 and mixed.mean_miss() == 7
+  expect group_of([-10, 10, -7, 1]).mean_overshoot() == -2
+}
+
+test "the chart reaches the next round number, on either side" {
+  expect chart_reach(group_of([0]).edges) == 20
+  expect chart_reach(group_of([12, -41]).edges) == 50
+}
+
+test "the finding names the kind that lay farther out, if they differ by 3 cm" {
+  expect finding(1, -2).starts_with("Your edges lay 3 cm farther out where the doorway cut")
+  expect finding(-9, -4).starts_with("Your edges lay 5 cm farther out where the doorway crossed")
+  expect finding(each(3, 7), 5).starts_with("Your edges lay about as far out")
+}
