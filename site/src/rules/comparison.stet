@@ -3,12 +3,15 @@ import ./rect { Side }
 import ./score { Edge, Recall }
 import ./view { EdgeKind }
 
-// A ride's edges of one kind. Its figures are in whole centimeters.
+// Some of a ride's edges. Its figures are in whole centimeters.
 pub data Group { edges: List<Edge> } where not edges.is_empty()
 
+pub fn all_edges(all: [Recall]) -> Group {
+  Group { edges: all.flat_map(recall => Side.all.map(side => recall.edge(side))) }
+}
+
 pub fn group(all: [Recall], kind: EdgeKind) -> Group {
-  every_edge = all.flat_map(recall => Side.all.map(side => recall.edge(side)))
-  Group { edges: every_edge.filter(edge => edge.kind == kind) }
+  Group { edges: all_edges(all).edges.filter(edge => edge.kind == kind) }
 }
 
 pub fn Group.total(self) -> Int { @edges.sum(edge => edge.overshoot) }
@@ -26,6 +29,24 @@ pub fn chart_reach(edges: [Edge]) -> Int {
   claim result >= 20 and every edge in edges { -result <= edge.overshoot <= result }
 
   max(20, (edges.map(edge => edge.overshoot.abs()).max() else 0).ceil_div(10) * 10)
+}
+
+// A mean that's closer to zero than this isn't called a lean.
+const least_lean = 2
+
+// This goes by the edges and not by the areas. A frame that's too wide gains more area at its
+// corners than one that's as much too tight loses, so the areas would find a lean in anyone.
+pub fn verdict(edges: Group) -> Text {
+  mean = edges.mean_overshoot()
+  if edges.edges.all(edge => edge.overshoot == 0) {
+    "Every edge is exactly where the doors left it. That’s a remarkable memory."
+  } else if mean >= least_lean {
+    "Your edges were {mean} cm too wide on average, so you remembered more than you were shown, as people often do. The mind seems to carry a scene on past its edges, and later takes its own work for something seen."
+  } else if -mean >= least_lean {
+    "Your edges were {-mean} cm too tight on average, so you remembered less than you were shown. People often do the opposite, but a busy view can shrink in memory to the things that caught the eye."
+  } else {
+    "Your wide edges and your tight ones about cancel out. People often remember more than they were shown, but on this ride you didn’t lean either way."
+  }
 }
 
 // Two means that are closer than this are called alike.

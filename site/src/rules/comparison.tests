@@ -20,3 +20,11 @@ test "the finding names the kind that lay farther out, if they differ by 3 cm" {
   expect finding(-9, -4).starts_with("Your edges lay 5 cm farther out where the doorway crossed")
   expect finding(each(3, 7), 5).starts_with("Your edges lay about as far out")
 }
+
+test "the verdict leans once the mean is 2 cm from the truth" {
+  expect verdict(group_of([0, 0])).starts_with("Every edge is exactly")
+  expect verdict(group_of([9, -5])).starts_with("Your edges were 2 cm too wide")
+  expect verdict(group_of([-9, 5])).starts_with("Your edges were 2 cm too tight")
+  expect verdict(group_of([9, each(-7, -9, -11)]))
+    .starts_with("Your wide edges and your tight ones")
+}

@@ -1,5 +1,5 @@
 // Puts a score's numbers into words.
-import ./score { Areas }
+import ./score
 import ./things { Thing }
 
 pub type Lean = outward | inward | level
@@ -46,20 +46,4 @@ pub fn names(things: [Thing]) -> Text {
 
   last = nouns.pop() else return ""
   if nouns.is_empty() { last } else { "{nouns.join(", ")} and {last}" }
-}
-
-// A difference of less than this share of what was shown isn't worth calling a lean.
-const least_lean_percent = 3
-
-pub fn verdict(areas: Areas) -> Str {
-  gain = 100 * (areas.imagined - areas.lost)
-  if areas.imagined == 0 and areas.lost == 0 {
-    "Every edge is exactly where the doors left it. That’s a remarkable memory."
-  } else if gain >= least_lean_percent * areas.shown {
-    "You remembered more than you were shown, as people often do. The mind seems to carry a scene on past its edges, and later takes its own work for something seen."
-  } else if -gain >= least_lean_percent * areas.shown {
-    "You remembered less than you were shown. People often do the opposite, but a busy view can shrink in memory to the things that caught the eye."
-  } else {
-    "What you added and what you dropped about cancel out. People often remember more than they were shown, but on this ride you didn’t lean either way."
-  }
 }

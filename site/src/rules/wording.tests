@@ -8,14 +8,3 @@ test "things with one name are counted together" {
   expect inventory(kinds.map(kind => Thing { kind, left: 0, top: 0 })) == "jar ×2, shelf ×2, clock"
   expect names(kinds.map(kind => Thing { kind, left: 0, top: 0 })) == "jar, shelf and clock"
 }
-
-test "the verdict leans once the two areas differ by 3% of what was shown" {
-  (imagined, lost, opening) = each(
-    (0, 0, "Every edge"),
-    (130, 100, "You remembered more"),
-    (129, 100, "What you added"),
-    (100, 129, "What you added"),
-    (100, 130, "You remembered less"),
-  )
-  expect verdict(Areas { shown: 1000, imagined, lost }).starts_with(opening)
-}

@@ -44,8 +44,8 @@ h2 { font-size: 1.7rem; }
 .named { color: var(--muted-foreground); }
 
 .edges { margin: 0; padding: 0; border-bottom: 1px solid var(--border); list-style: none; }
-.edges li { display: flex; gap: 1rem; justify-content: space-between; padding: 0.55rem 0; border-top: 1px solid var(--border); }
-.edges small { display: block; color: var(--muted-foreground); }
+.edges li { display: grid; grid-template-columns: 1fr auto; margin: 0; padding: 0.55rem 0; border-top: 1px solid var(--border); }
+.edges small { grid-column: 1 / -1; color: var(--muted-foreground); }
 .edges b { white-space: nowrap; }
 
 @media (max-width: 860px) { .kitchen { grid-template-columns: minmax(0, 1fr); } }

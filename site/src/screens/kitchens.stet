@@ -73,15 +73,13 @@ view EdgeRow(recall: Recall, side: Side) {
   live edge = recall.edge(side)
 
   <li>
-    <div>
-      {side.title}
-      <small>
-        match @edge.kind {
-          :cutting => "cut through the {wording.names(recall.things_cut(side))}"
-          :clear => "crossed bare wall"
-        }
-      </small>
-    </div>
+    <span>{side.title}</span>
     <b class={wording.lean_of(@edge.overshoot).name}>{wording.miss(@edge.overshoot)}</b>
+    <small>
+      match @edge.kind {
+        :cutting => "cut through the {wording.names(recall.things_cut(side))}"
+        :clear => "crossed bare wall"
+      }
+    </small>
   </li>
 }

@@ -9,4 +9,4 @@
 header { display: grid; gap: 0.7rem; margin-bottom: -2.5rem; }
 h1 { font-size: clamp(1.9rem, 3vw, 2.4rem); outline: none; }
 h1 b { font-weight: inherit; }
-.lead { max-width: 48rem; }
+.lead { max-width: 56rem; }

@@ -1,4 +1,5 @@
 // The last part of a ride: how the player's frames compare with what the doors showed.
+import ../rules/comparison
 import ../rules/score
 import ../rules/wording
 import ../session
@@ -17,7 +18,7 @@ pub view Reveal() {
         " to what the doors showed, and lost "
         <b class="inward">{wording.percent(@areas.lost, @areas.shown)}</b> "."
       </h1>
-      <p class="lead">{wording.verdict(@areas)}</p>
+      <p class="lead">{comparison.verdict(comparison.all_edges(@recalls))}</p>
     </header>
     <Kitchens recalls={@recalls}/>
     <EdgeChart recalls={@recalls}/>

@@ -1,5 +1,5 @@
 import test_tabs { BrowserTab, css }
-import ../helpers { mixed_errors, open_ride, play_ride, rect_drawn }
+import ../helpers { keep_frame, mixed_errors, open_ride, play_ride, reach_framing, rect_drawn }
 import ../rules/rect { Rect }
 
 with test_tabs
@@ -15,7 +15,7 @@ fn finished_tab(errors: [[Int; 4]]) -> BrowserTab {
 test "the headline adds up all four kitchens, and each kitchen has its own shares" {
   tab = finished_tab(mixed_errors)
   expect tab.texts(css("h1")) == ["Your memory added 23% to what the doors showed, and lost 9%."]
-  expect tab.has_text(css("header .lead"), "You remembered more than you were shown")
+  expect tab.has_text(css("header .lead"), "6 cm too wide on average, so you remembered more")
   for i, shares in [
     "31% imagined, 5% lost",
     "19% imagined, 4% lost",
@@ -67,4 +67,12 @@ test "a perfect ride has nothing to tint" {
   expect tab.attribute(css("figure .imagined"), "d") == ""
     and tab.attribute(css("figure .lost"), "d") == ""
   expect tab.count(css(".named")) == 0
+}
+
+test "a player who never moves an edge isn't told that their memory leans" {
+  tab = open_ride(each(1, 2, 3))
+  reach_framing(tab)
+  for _ in 0..4 { keep_frame(tab) }
+  expect tab.has_text(css("header .lead"), "you didn’t lean either way")
+  expect tab.texts(css(".mean")) == ["0 cm on average", "0 cm on average"]
 }
