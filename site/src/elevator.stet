@@ -30,6 +30,13 @@ pub var is_in_lobby = true
 
 pub fn choose_look(choice: Look) { @look = choice }
 
+pub fn return_to_lobby() {
+  session.start_new_ride()
+  @needle = 0.0
+  @opening = 1.0
+  @is_in_lobby = true
+}
+
 pub action visit_next_floor() {
   skip if running
 

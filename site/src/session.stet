@@ -11,6 +11,13 @@ fn linked_number() -> RideNumber? { RideNumber.of(try (try router.query("ride"))
 
 fn random_number() -> RideNumber { 1 + Random.below(999_999) }
 
+pub fn start_new_ride() {
+  @current = Game(Ride(random_number()))
+
+  // Otherwise a reload would go back to the ride that a link named.
+  if router.query("ride") is not none { router.replace("/") }
+}
+
 pub fn finish_glimpse() { @current.finish_glimpse() }
 pub fn start_framing() { @current.start_framing() }
 pub fn move_edge(side: Side, at: Int) { @current.move_edge(side, at) }

@@ -91,7 +91,7 @@ view Controls() {
 
   <div class="controls">
     // A disabled button would lose the focus, and Space couldn't call the next floor.
-    <button class="primary call" aria-disabled={@is_moving} on.click={go()}>
+    <button autofocus class="primary call" aria-disabled={@is_moving} on.click={go()}>
       if @is_moving {
         "Watch the doors"
       } else if elevator.is_in_lobby {

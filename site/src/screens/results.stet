@@ -5,6 +5,7 @@ import ../rules/wording
 import ../session
 import ./edge_chart { EdgeChart }
 import ./kitchens { Kitchens }
+import ./what_next { WhatNext }
 
 pub view Reveal() {
   live recalls = score.recalls(session.current)
@@ -22,5 +23,6 @@ pub view Reveal() {
     </header>
     <Kitchens recalls={@recalls}/>
     <EdgeChart recalls={@recalls}/>
+    <WhatNext/>
   </main>
 }
