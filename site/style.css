@@ -9,11 +9,8 @@
   --brass: #dcb35c;
   --brass-dark: #8c6a26;
   --night: #0d1f1e;
-  background: var(--night);
-}
 
-/* The whole page is the paneled inside of the building, whatever the device's color scheme. */
-.building {
+  /* The page is as dark as the inside of the building, whatever the device's color scheme. */
   --foreground: #f6eeda;
   --background: var(--night);
   --card: #132c2a;
@@ -23,7 +20,9 @@
   --accent: #1f433f;
   --muted-foreground: #adc2b9;
   --border: #2c4d48;
+}
 
+.building {
   min-height: 100dvh;
   color: var(--foreground);
   background:

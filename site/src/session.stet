@@ -1,10 +1,19 @@
-// The game that's being played.
+// The game that's being played, and the logbook of those that were finished.
 import router
+import storage
+import widgets/dialog
 import ./rules/game { Game }
+import ./rules/logbook { Logbook }
 import ./rules/rect { Side }
 import ./rules/ride { Ride, RideNumber }
 
 pub var current = Game(Ride(linked_number() else random_number()))
+
+live saved = storage.slot("logbook", Logbook {})
+pub live entries = @saved.value.entries
+
+// Whether the ride that was just finished was in the logbook already.
+pub var is_repeat = false
 
 // A link such as ?ride=1234 gives a friend the same kitchens.
 fn linked_number() -> RideNumber? { RideNumber.of(try (try router.query("ride")).to_int()) }
@@ -21,4 +30,21 @@ pub fn start_new_ride() {
 pub fn finish_glimpse() { @current.finish_glimpse() }
 pub fn start_framing() { @current.start_framing() }
 pub fn move_edge(side: Side, at: Int) { @current.move_edge(side, at) }
-pub fn keep_frame() { @current.keep_frame() }
+
+pub fn keep_frame() {
+  if @current.phase != :framing { return }
+  @current.keep_frame()
+  if @current.phase == :finished {
+    entry = logbook.entry_for(@current)
+    @is_repeat = not @saved.change(it => it.record(entry))
+  }
+}
+
+pub action ask_to_clear_logbook() {
+  skip if running
+
+  if await dialog.confirm("Clear your logbook?", detail: "This can’t be undone.", accept: "Clear it", decline: "Keep it", is_destructive: true) {
+    @saved.set(Logbook {})
+    @is_repeat = false
+  }
+}

@@ -4,6 +4,7 @@ import ../rules/score
 import ../rules/wording
 import ../session
 import ./edge_chart { EdgeChart }
+import ./history { History }
 import ./kitchens { Kitchens }
 import ./what_next { WhatNext }
 
@@ -24,5 +25,6 @@ pub view Reveal() {
     <Kitchens recalls={@recalls}/>
     <EdgeChart recalls={@recalls}/>
     <WhatNext/>
+    <History/>
   </main>
 }

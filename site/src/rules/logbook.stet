@@ -1,0 +1,56 @@
+// The rides that someone has finished. One ride has few edges, so a lean only shows over several.
+import ./comparison
+import ./game { Game }
+import ./ride { RideNumber }
+import ./score
+import json { Json }
+
+const edges_of_a_kind = 8
+
+// These are wider than any ride can give. They keep a damaged logbook from being read.
+type Area = Int where 0 <= it <= 1_000_000
+type ShownArea = Int where 1 <= it <= 1_000_000
+type Total = Int where -10_000 <= it <= 10_000
+
+// `cutting` and `clear` are the overshoots of that kind of edge, added up.
+pub data Entry { ride: RideNumber, shown: ShownArea, imagined: Area, lost: Area, cutting: Total, clear: Total }
+pub Entry is Json
+
+pub fn entry_for(played: Game) -> Entry {
+  require played.phase == :finished
+
+  recalls = score.recalls(played)
+  areas = score.areas(recalls)
+  Entry {
+    ride: played.ride.number,
+    shown: areas.shown,
+    imagined: areas.imagined,
+    lost: areas.lost,
+    cutting: comparison.group(recalls, :cutting).total(),
+    clear: comparison.group(recalls, :clear).total(),
+  }
+}
+
+// The mean overshoots of the cutting edges and of the clear ones.
+pub fn means(entries: [Entry]) -> (Int, Int) {
+  require not entries.is_empty()
+
+  count = edges_of_a_kind * entries.size
+  (
+    score.divide_rounded(entries.sum(entry => entry.cutting), count),
+    score.divide_rounded(entries.sum(entry => entry.clear), count),
+  )
+}
+
+pub data Logbook { entries: List<Entry> = [] }
+pub Logbook is Json
+
+// Only the first try at a ride counts, since its reveal gives the answers away.
+pub fn Logbook.record(edit self, entry: Entry) -> Bool {
+  claim result == not old @entries.any(earlier => earlier.ride == entry.ride)
+  claim @entries == if result { old @entries + [entry] } else { old @entries }
+
+  if @entries.any(earlier => earlier.ride == entry.ride) { return false }
+  @entries.push(entry)
+  true
+}

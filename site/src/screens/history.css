@@ -1,0 +1,8 @@
+.history { display: grid; grid-template-columns: minmax(0, 1fr); gap: 1.5rem; }
+.history > .note { justify-self: center; text-align: center; }
+
+.rides { display: grid; grid-template-columns: minmax(0, 1fr); gap: 0.8rem; }
+h2 { font-size: clamp(1.6rem, 2.6vw, 2rem); }
+.overall { color: var(--foreground); }
+.rides :global(table) { max-width: 48rem; }
+b { white-space: nowrap; }

@@ -1,0 +1,85 @@
+// The logbook, which is shown once there's more than one ride in it.
+import fields
+import extra/data_table
+import widgets/dialog
+import ../rules/logbook { Entry }
+import ../rules/wording
+import ../session
+
+// The shares are in hundredths of a percent, so that the table sorts them as numbers.
+data Row { ride: Int, imagined: Int, lost: Int, cutting: Int, clear: Int }
+Row is fields.Fields
+
+const whole_share = 10_000
+
+fn row_for(position: Int, entry: Entry) -> Row {
+  (cutting, clear) = logbook.means([entry])
+  Row {
+    ride: position + 1,
+    imagined: whole_share * entry.imagined / entry.shown,
+    lost: whole_share * entry.lost / entry.shown,
+    cutting,
+    clear,
+  }
+}
+
+pub view History() {
+  <section class="history">
+    if session.is_repeat {
+      <p class="note">
+        "You’ve taken this ride before, so only your first try is in your logbook."
+      </p>
+    }
+    if session.entries.size > 1 {
+      <Rides entries={session.entries}/>
+    } else {
+      <p class="note">
+        "Ride again to start a logbook. A lean shows more clearly over several rides."
+      </p>
+    }
+    <dialog.ConfirmDialog/>
+  </section>
+}
+
+view Rides(entries: List<Entry>) {
+  live means = logbook.means(entries)
+  live rows = List.filled_by(entries.size, i => row_for(i, entries[i]))
+  live columns = [
+    data_table.column("ride", "Ride"),
+    data_table.column("imagined", "Imagined", numeric: true),
+    data_table.column("lost", "Lost", numeric: true),
+    data_table.column("cutting", "Cutting edges", numeric: true),
+    data_table.column("clear", "Clear edges", numeric: true),
+  ]
+  live table =
+    data_table.table(@rows, row => "{row.ride}", @columns, default_sort: "-ride", is_paged: false)
+
+  <div class="rides">
+    <h2>"Your logbook"</h2>
+    <p class="lead overall">
+      "Over {entries.size} rides, your edges averaged "
+      <Length cm={@means.0}/>
+      " where they cut through something, and "
+      <Length cm={@means.1}/> " where they crossed bare wall."
+    </p>
+    <data_table.Table table={@table} label="Your rides" style.max-height="30rem">
+      view cell(row, field) {
+        match field {
+          "imagined" => "{wording.percent(row.imagined, whole_share)}"
+          "lost" => "{wording.percent(row.lost, whole_share)}"
+          "cutting" => <Length cm={row.cutting}/>
+          "clear" => <Length cm={row.clear}/>
+          else => "Ride {row.ride}"
+        }
+      }
+    </data_table.Table>
+    <p class="note">
+      "It’s kept only in this browser. "
+      <button class="link" on.click={session.ask_to_clear_logbook()}>"Clear the logbook"</button>
+    </p>
+  </div>
+}
+
+view Length(cm: Int) {
+  <b class={wording.lean_of(cm).name}>{wording.signed_cm(cm)}</b>
+}
