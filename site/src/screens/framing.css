@@ -11,6 +11,10 @@
 header { display: grid; gap: 0.35rem; }
 h1 { font-size: clamp(1.6rem, 3vw, 2.2rem); outline: none; }
 
+.close-up { display: none; width: 100%; height: clamp(6rem, 100svh - 33rem, 15rem); }
+
+@media (max-width: 760px) and (orientation: portrait) { .close-up { display: block; } }
+
 .stage { position: relative; border: 5px solid var(--brass); }
 
 .doors {
@@ -44,5 +48,18 @@ small { display: block; color: var(--muted-foreground); }
 @media (max-width: 760px) {
   .framing { padding-inline: 0.75rem; text-align: center; }
   small { display: none; }
-  footer { justify-content: center; margin-top: 1rem; }
+  footer { justify-content: center; }
+}
+
+/* On a phone that's on its side, the words go beside the room. */
+@media (max-height: 520px) and (orientation: landscape) {
+  .framing {
+    grid-template: "stage words" 1fr "stage controls" 1fr / minmax(0, calc((100dvh - 2.5rem) * 560 / 336)) 14rem;
+    text-align: left;
+  }
+
+  .stage { grid-area: stage; align-self: center; }
+  header { grid-area: words; align-self: end; }
+  footer { grid-area: controls; align-self: start; }
+  small { display: none; }
 }

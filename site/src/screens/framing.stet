@@ -1,5 +1,6 @@
 // The second part of a ride: one whole kitchen, and the frame to fit to what was glimpsed.
 import ../art/scene { Scene }
+import ../rules/rect { Rect }
 import ../rules/ride { floors }
 import ../rules/stop { Stop }
 import ../session
@@ -22,6 +23,7 @@ pub view Framing(stop: Stop, floor: Int) {
       <p class="eyebrow">"Part two · Floor {floor} of {floors}"</p>
       <h1 tabindex="-1" autofocus>"What did you see of the {stop.decor.name} kitchen?"</h1>
     </header>
+    <CloseUp stop={stop} part={session.current.frame.rect}/>
     <div class="stage">
       <FrameEditor
         frame={session.current.frame}
@@ -46,4 +48,14 @@ pub view Framing(stop: Stop, floor: Int) {
       </button>
     </footer>
   </main>
+}
+
+// On a phone the room is small and a finger hides the edge, so this shows what's framed, enlarged.
+// The inner <svg> crops it, where the outer one would fill its spare space with more of the room.
+view CloseUp(stop: Stop, part: Rect) {
+  <svg class="close-up" viewBox="0 0 {part.width()} {part.height()}" aria-hidden="true">
+    <svg width={part.width()} height={part.height()} viewBox={scene.view_box(part)}>
+      <Scene things={stop.things} decor={stop.decor}/>
+    </svg>
+  </svg>
 }

@@ -15,10 +15,10 @@ fn framing_tab() -> BrowserTab {
 
 fn frame_of(tab: BrowserTab) -> Rect { rect_drawn(tab, ".frame") }
 
-// What's drawn of the one kitchen on the page: each thing's kind, place, color and direction.
-fn things_drawn(tab: BrowserTab) -> List<Text> {
-  List.filled_by(tab.count(css(".thing")), i => {
-    thing = ".scene > svg:nth-of-type({i + 1})"
+// What's drawn of one kitchen: each thing's kind, place, color and direction.
+fn things_drawn(tab: BrowserTab, picture: Str) -> List<Text> {
+  List.filled_by(tab.count(css("{picture} .thing")), i => {
+    thing = "{picture} .scene > svg:nth-of-type({i + 1})"
     parts = ["data-kind", "x", "y", "class"].filter_map(name => tab.attribute(css(thing), name))
     "{parts.join(" ")} {tab.attribute(css("{thing} > g"), "transform") else ""}"
   })
@@ -30,14 +30,15 @@ test "every thing is drawn in the whole room just where it was in the glimpse" {
   for _ in 0..4 {
     tab.click(css(".call"))
     wait(3s)
-    glimpses.push(things_drawn(tab))
+    glimpses.push(things_drawn(tab, ".doorway"))
     wait(3s)
   }
 
   tab.click("Revisit the kitchens")
   wait(1s)
   for floor, stop in Ride(2).stops {
-    expect things_drawn(tab) == glimpses[floor] and glimpses[floor].size == stop.things.size
+    expect things_drawn(tab, ".room") == glimpses[floor]
+      and glimpses[floor].size == stop.things.size
     for i, thing in stop.things {
       expect glimpses[floor][i].starts_with("{thing.kind.name} {thing.left} {thing.top} ")
     }
@@ -131,4 +132,15 @@ test "a double click answers for only one kitchen" {
   tab.double_click("That’s what I saw")
   wait(2s)
   expect tab.texts(css(".eyebrow")) == ["Part two · Floor 2 of 4"]
+}
+
+test "on a phone, a close-up follows the frame, and the screen fits without scrolling" {
+  set_time_limit(120s)
+  tab = framing_tab()
+  tab.resize(390, 740)
+  tab.press_in("Left edge", "shift+right")
+  expect tab.attribute(css(".close-up > svg"), "viewBox") == "142 99 216 167"
+  expect tab.bounding_box(css(".close-up")).height > 150.0
+  expect tab.bounding_box(css(".framing")).height <= 740.0
+  expect not tab.overflows_horizontally(css("html"))
 }

@@ -34,3 +34,17 @@ h1 em { color: var(--brass); }
   h1 { font-size: 1.9rem; }
   .controls { justify-content: center; justify-items: center; gap: 1rem; }
 }
+
+@media (max-height: 520px) and (orientation: landscape) {
+  .glimpses {
+    grid-template: "words shaft" auto "controls shaft" auto / minmax(0, 24rem) minmax(0, calc(100dvh - 1.5rem));
+    gap: 0.75rem 1.5rem;
+    align-content: center;
+    padding: 0.75rem 1rem;
+    text-align: left;
+  }
+
+  header { gap: 0.4rem; min-height: 0; }
+  h1 { font-size: 1.8rem; }
+  .controls { gap: 0.6rem; justify-content: start; justify-items: start; }
+}
