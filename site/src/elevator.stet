@@ -1,4 +1,5 @@
 // The elevator's movements: its needle, its doors and what's behind them.
+import ./chime
 import ./rules/stop { Stop }
 import ./session
 
@@ -41,6 +42,7 @@ pub action visit_next_floor() {
   skip if running
 
   stop = copy session.current.next_glimpse() else return
+  chime.prepare()
   if @is_in_lobby {
     await shut_doors()
     @is_in_lobby = false
@@ -48,6 +50,7 @@ pub action visit_next_floor() {
 
   from = @needle
   await glide(travel_time, part => @needle = from + ease(part))
+  chime.ring()
   @showing = stop
   await glide(slide_time, part => @opening = ease(part))
   await glide(@look.time, _ => {})

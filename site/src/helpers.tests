@@ -3,10 +3,12 @@ import test_tabs { BrowserTab, css, open_blank_tab, wait }
 import ./rules/rect { Rect, Side }
 import ./rules/ride { Ride }
 
+// The bell is turned off, since sound would move every test from the simulated browser to Chromium.
 pub fn open_ride(number: Int) -> BrowserTab {
   tab = open_blank_tab()
   tab.visit("/?ride={number}")
   tab.set_frame_rate(10)
+  tab.click("Bell")
   tab
 }
 

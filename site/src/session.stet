@@ -43,7 +43,13 @@ pub fn keep_frame() {
 pub action ask_to_clear_logbook() {
   skip if running
 
-  if await dialog.confirm("Clear your logbook?", detail: "This can’t be undone.", accept: "Clear it", decline: "Keep it", is_destructive: true) {
+  if await dialog.confirm(
+    "Clear your logbook?",
+    detail: "This can’t be undone.",
+    accept: "Clear it",
+    decline: "Keep it",
+    is_destructive: true,
+  ) {
     @saved.set(Logbook {})
     @is_repeat = false
   }

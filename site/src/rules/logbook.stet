@@ -1,9 +1,9 @@
 // The rides that someone has finished. One ride has few edges, so a lean only shows over several.
+import json { Json }
 import ./comparison
 import ./game { Game }
 import ./ride { RideNumber }
 import ./score
-import json { Json }
 
 const edges_of_a_kind = 8
 
@@ -13,7 +13,15 @@ type ShownArea = Int where 1 <= it <= 1_000_000
 type Total = Int where -10_000 <= it <= 10_000
 
 // `cutting` and `clear` are the overshoots of that kind of edge, added up.
-pub data Entry { ride: RideNumber, shown: ShownArea, imagined: Area, lost: Area, cutting: Total, clear: Total }
+pub data Entry {
+  ride: RideNumber,
+  shown: ShownArea,
+  imagined: Area,
+  lost: Area,
+  cutting: Total,
+  clear: Total,
+}
+
 pub Entry is Json
 
 pub fn entry_for(played: Game) -> Entry {

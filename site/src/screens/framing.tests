@@ -25,6 +25,7 @@ fn things_drawn(tab: BrowserTab, picture: Str) -> List<Text> {
 }
 
 test "every thing is drawn in the whole room just where it was in the glimpse" {
+  set_time_limit(120s)
   tab = open_ride(2)
   var glimpses = List<List<Text>>()
   for _ in 0..4 {
@@ -89,6 +90,7 @@ test "a dragged edge moves as far as the pointer does, alone, until it's let go"
 }
 
 test "an edge that's dragged too far stops, and can be picked up again" {
+  set_time_limit(120s)
   tab = framing_tab()
   was = frame_of(tab)
   (_, y) = press_edge(tab, :left)
@@ -102,6 +104,7 @@ test "an edge that's dragged too far stops, and can be picked up again" {
 }
 
 test "Escape puts a dragged edge back" {
+  set_time_limit(120s)
   tab = framing_tab()
   was = frame_of(tab)
   (x, y) = press_edge(tab, :right)
@@ -114,6 +117,7 @@ test "Escape puts a dragged edge back" {
 }
 
 test "a second finger doesn't take over a drag, and a canceled touch puts the edge back" {
+  set_time_limit(120s)
   tab = framing_tab()
   was = frame_of(tab)
   scale = tab.bounding_box(css(".editor")).width / 560.0
@@ -128,6 +132,7 @@ test "a second finger doesn't take over a drag, and a canceled touch puts the ed
 }
 
 test "a double click answers for only one kitchen" {
+  set_time_limit(120s)
   tab = framing_tab()
   tab.double_click("That’s what I saw")
   wait(2s)

@@ -18,7 +18,9 @@ h1 em { color: var(--brass); }
 .shaft { grid-area: shaft; align-self: center; }
 
 .controls { grid-area: controls; display: grid; gap: 1.5rem; place-content: start; justify-items: start; }
-.setting { display: grid; gap: 0.5rem; color: var(--muted-foreground); font-size: 0.9rem; }
+.settings { display: flex; flex-wrap: wrap; gap: 0.75rem 1.25rem; align-items: end; color: var(--muted-foreground); font-size: 0.9rem; }
+.settings label { margin-bottom: 0.35rem; font-weight: inherit; }
+.setting { display: grid; gap: 0.5rem; }
 
 @media (max-width: 760px) {
   .glimpses {
@@ -32,6 +34,7 @@ h1 em { color: var(--brass); }
   /* The words change length from floor to floor, and the doorway mustn't move when they do. */
   header { gap: 0.5rem; min-height: 11.5rem; align-content: center; }
   h1 { font-size: 1.9rem; }
+  .settings { justify-content: center; }
   .controls { justify-content: center; justify-items: center; gap: 1rem; }
 }
 

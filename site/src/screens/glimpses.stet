@@ -2,6 +2,7 @@
 import random
 import ../art/cabin { Cabin }
 import ../art/scene { Scene }
+import ../chime
 import ../elevator { Look }
 import ../rules/decor { Decor }
 import ../rules/kitchen
@@ -102,7 +103,13 @@ view Controls() {
         "Up to floor {@glimpsed + 1}"
       }
     </button>
-    if elevator.is_in_lobby { <LookChooser/> }
+    <div class="settings">
+      if elevator.is_in_lobby { <LookChooser/> }
+      <label>
+        <input type="checkbox" role="switch" checked={chime.is_on} on.change={chime.turn(checked)}/>
+        "Bell"
+      </label>
+    </div>
   </div>
 }
 

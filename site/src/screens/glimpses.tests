@@ -69,6 +69,18 @@ test "a glimpse waits while the tab is hidden" {
 
 test "a link with no such ride still gets a ride" {
   tab = open_tab("/?ride={each("0", "1000000", "soup", "")}")
+  tab.click("Bell")
   glimpse_next(tab)
   expect tab.is_visible("1 of 4 seen")
+}
+
+test "the bell starts on, and the ride goes on with it or without it" {
+  set_time_limit(120s)
+  tab = open_tab("/")
+  tab.set_frame_rate(10)
+  glimpse_next(tab)
+  expect tab.is_checked("Bell")
+  tab.click("Bell")
+  glimpse_next(tab)
+  expect not tab.is_checked("Bell") and tab.is_visible("2 of 4 seen")
 }

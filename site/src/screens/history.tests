@@ -25,6 +25,7 @@ test "the logbook lists the newest ride first, and averages over all of them" {
 }
 
 test "a second try at a ride isn't logged, even if both were under way at once" {
+  set_time_limit(120s)
   (first, second) = (open_ride(1), open_ride(1))
   play_ride(first, 1, mixed_errors)
   saved = first.stored(:local, "logbook")

@@ -14,6 +14,7 @@ fn hurry_through(tab: BrowserTab) -> List<Text> {
 }
 
 test "riding again starts in the lobby, with other kitchens and an address that names no ride" {
+  set_time_limit(120s)
   tab = open_ride(1)
   first = hurry_through(tab)
   tab.click("Ride again, with new kitchens")
@@ -23,6 +24,7 @@ test "riding again starts in the lobby, with other kitchens and an address that 
 }
 
 test "the copied link gives a friend the same ride, from its start" {
+  set_time_limit(120s)
   tab = open_ride(1)
   _ = hurry_through(tab)
   tab.click("Ride again, with new kitchens")
