@@ -9,8 +9,10 @@
   --brass: #dcb35c;
   --brass-dark: #8c6a26;
   --night: #0d1f1e;
+}
 
-  /* The page is as dark as the inside of the building, whatever the device's color scheme. */
+/* The page always asks for the dark scheme, which here is the building's paneling. */
+:root:has(.dark) {
   --foreground: #f6eeda;
   --background: var(--night);
   --card: #132c2a;
@@ -43,6 +45,7 @@ p { margin: 0; }
 
 /* The one button on each screen that moves the ride on. */
 button.call {
+  height: auto;
   min-width: 14rem;
   min-height: 3.1rem;
   padding-inline: 1.75rem;
@@ -51,6 +54,7 @@ button.call {
   color: #241a05;
   font-size: 1.05rem;
   font-weight: 600;
+  white-space: normal;
 
   &:hover { background: #ecc873; }
   &[aria-disabled="true"] { background: var(--muted); color: var(--muted-foreground); opacity: 1; }

@@ -32,7 +32,7 @@ pub fn Frame.reach(self, side: Side) -> (Int, Int) {
 // Moves one edge as near to `at` as it can go.
 pub fn Frame.move(edit self, side: Side, at: Int) {
   claim every other: Side { other == side or @rect.edge(other) == old @rect.edge(other) }
-  claim if fits(old @rect.with_edge(side, at)) { @rect.edge(side) == at }
+  claim if 0 <= at <= room.width and fits(old @rect.with_edge(side, at)) { @rect.edge(side) == at }
 
   (least, greatest) = @reach(side)
   @rect = @rect.with_edge(side, at.clamp(least, greatest))

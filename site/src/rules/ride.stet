@@ -1,5 +1,5 @@
-// A ride visits four kitchens, which are planned together so that nothing but memory can tell the
-// cutting edges from the clear ones.
+// A ride visits four kitchens. They're planned together, so that the cutting edges and the clear
+// ones are alike in which sides they're on and in where the frame starts.
 import random
 import ./decor { Decor }
 import ./rect { Side }
@@ -20,12 +20,29 @@ pub type Ride { pub readonly number: RideNumber, pub readonly stops: List<Stop> 
   claim every side: Side, kind: EdgeKind, start: Start {
     @stops.count(stop => stop.pattern.kind_of(side) == kind and stop.start == start) == 1
   }
-  // A player who never moves an edge shows no bias, on either kind of edge.
+  // The starts cancel out, so they can't make either kind of edge seem to lean.
   claim every side: Side, kind: EdgeKind { @stops.sum(stop => head_start(stop, side, kind)) == 0 }
 
 // How far outside the truth an edge starts, if it's of this kind.
 spec fn head_start(stop: Stop, side: Side, kind: EdgeKind) -> Int {
   if stop.pattern.kind_of(side) == kind { stop.start.sign * stop.distances.of(side) } else { 0 }
+}
+
+// The same, as it would be scored if the player left the frame alone.
+spec fn untouched_error(stop: Stop, side: Side, kind: EdgeKind) -> Int {
+  if stop.pattern.kind_of(side) != kind { return 0 }
+  stop.first_frame().rect.overshoot(stop.shown, side)
+}
+
+// Someone who leaves every frame where it starts is wrong by as much inward as outward.
+pub proof fn untouched_frames_lean_neither_way(ride: Ride, side: Side, kind: EdgeKind) {
+  claim ride.stops.sum(stop => untouched_error(stop, side, kind)) == 0
+
+  sum_same(
+    ride.stops,
+    stop => untouched_error(stop, side, kind),
+    stop => head_start(stop, side, kind),
+  )
 }
 
 pub fn Ride.new(number: RideNumber) -> Ride {

@@ -4,7 +4,6 @@ import ./decor { Decor }
 import ./frame { Frame }
 import ./kitchen
 import ./rect { Rect, Side }
-import ./room
 import ./things { Thing }
 import ./view { EdgeKind, Pattern }
 
@@ -64,6 +63,12 @@ pub fn Stop.new(
 }
 
 pub fn Stop.first_frame(self) -> Frame {
+  claim if @start == :wide {
+    result.rect.contains(@shown.grown(12))
+  } else {
+    @shown.grown(-12).contains(result.rect)
+  }
+
   claim every side: Side {
     result.rect.overshoot(@shown, side)
       == if @start == :wide { @distances.of(side) } else { -@distances.of(side) }
@@ -77,10 +82,16 @@ pub fn Stop.first_frame(self) -> Frame {
   })
 }
 
-// Two edges cut through something and two cross bare wall, as the pattern says.
+// Two edges cut through something and two cross bare wall, as the pattern says. A table, a shelf or
+// a curtain is among the things that are cut.
 pub proof fn has_both_kinds_of_edge(stop: Stop) {
   claim every side: Side {
     view.has_kind(stop.shown, side, stop.pattern.kind_of(side), stop.things)
+  }
+
+  claim any thing in stop.things {
+    thing.kind is :table | :long_shelf | :short_shelf | :curtain
+      and any side: Side { view.cuts(stop.shown, side, thing) }
   }
 
   claim every kind: EdgeKind {
@@ -88,10 +99,15 @@ pub proof fn has_both_kinds_of_edge(stop: Stop) {
   }
 }
 
+type Error = Int where -40 <= it <= 40
+
 // Neither the room's sides nor the frame's least size keeps a player from being wrong by 40 cm,
 // outward or inward, on all four edges at once.
-pub proof fn leaves_room_to_err(stop: Stop, guess: Rect) {
-  require room.whole.grown(1000).contains(guess) and room.whole.grown(1000).overlaps(guess)
-  require every side: Side { -40 <= guess.overshoot(stop.shown, side) <= 40 }
-  claim frame.fits(guess)
+pub proof fn leaves_room_to_err(stop: Stop, left: Error, top: Error, right: Error, bottom: Error) {
+  claim frame.fits(Rect {
+    left: stop.shown.left + left,
+    top: stop.shown.top + top,
+    right: stop.shown.right + right,
+    bottom: stop.shown.bottom + bottom,
+  })
 }

@@ -149,3 +149,15 @@ test "on a phone, a close-up follows the frame, and the screen fits without scro
   expect tab.bounding_box(css(".framing")).height <= 740.0
   expect not tab.overflows_horizontally(css("html"))
 }
+
+test "a kitchen can't be answered while its doors are still parting" {
+  tab = framing_tab()
+  tab.click("That’s what I saw")
+  wait(600ms)
+  tab.focus(css(".call"))
+  tab.press("enter")
+  expect tab.texts(css(".eyebrow")) == ["Part two · Floor 2 of 4"]
+  wait(200ms)
+  tab.press("enter")
+  expect tab.texts(css(".eyebrow")) == ["Part two · Floor 3 of 4"]
+}
