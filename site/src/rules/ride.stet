@@ -61,6 +61,18 @@ pub fn Ride.new(number: RideNumber) -> Ride {
     plan(edit rng, decors[2], for_tight, :tight, cutting, clear),
     plan(edit rng, decors[3], view.opposite(for_tight), :tight, cutting, clear),
   ]
+
+  // On each side, one stop of each pair cuts and the other is clear, so the two pairs cancel.
+  prove every side: Side, kind: EdgeKind {
+    head_start(stops[0], side, kind) + head_start(stops[1], side, kind)
+      == if kind == :cutting { cutting.of(side) } else { clear.of(side) }
+  }
+
+  prove every side: Side, kind: EdgeKind {
+    head_start(stops[2], side, kind) + head_start(stops[3], side, kind)
+      == if kind == :cutting { -cutting.of(side) } else { -clear.of(side) }
+  }
+
   rng.shuffle(edit stops)
   Ride { number, stops }
 }

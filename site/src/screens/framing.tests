@@ -125,6 +125,7 @@ test "a second finger doesn't take over a drag, and a canceled touch puts the ed
   tab.finger_down(css(".editor"), F64(was.left) * scale, y)
   tab.finger_down(css(".editor"), F64(was.right) * scale, y, finger: 2)
   tab.finger_move(css(".editor"), F64(was.right - 30) * scale, y, finger: 2)
+  expect frame_of(tab) == was
   tab.finger_move(css(".editor"), F64(was.left + 20) * scale, y)
   expect frame_of(tab) == Rect { ..was, left: was.left + 20 }
   tab.cancel_touch()

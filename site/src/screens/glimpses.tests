@@ -67,6 +67,17 @@ test "a glimpse waits while the tab is hidden" {
   expect tenths_open(tab) >= 20
 }
 
+test "a glimpse that's interrupted halfway keeps its other half" {
+  tab = open_ride(1)
+  tab.click("Start the ride")
+  expect becomes_true(4s, () => is_fully_open(tab))
+  wait(1s)
+  tab.hide()
+  wait(1m)
+  tab.show()
+  expect 9 <= tenths_open(tab) <= 13
+}
+
 test "a link with no such ride still gets a ride" {
   tab = open_tab("/?ride={each("0", "1000000", "soup", "")}")
   tab.click("Bell")

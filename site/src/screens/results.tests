@@ -34,6 +34,11 @@ test "a kitchen's picture tints just what was imagined and just what was lost" {
   expect tab.attribute(css("figure .imagined"), "d")
     == "M129 108H334V118H129zM129 118H161V238H129zM329 118H334V238H329z"
   expect tab.attribute(css("figure .lost"), "d") == "M161 238H329V244H161z"
+  expect tab.attribute(css("figure .neither"), "d")
+    == [
+      "M0 0H560V108H0z", "M0 108H129V118H0z", "M334 108H560V118H334z", "M0 118H129V238H0z",
+      "M0 238H161V244H0z", "M334 118H560V238H334z", "M329 238H560V244H329z", "M0 244H560V336H0z",
+    ].join("")
   expect tab.texts(css(".edge-label")) == ["+32 cm", "+10 cm", "+5 cm", "−6 cm"]
 }
 
