@@ -14,7 +14,7 @@
 .answer { stroke: #fff; stroke-width: 0.8; stroke-dasharray: 3 2; }
 
 .edge-label {
-  rect { fill: var(--lean); }
+  rect { fill: var(--lean); stroke: var(--night); }
   text { fill: var(--night); font-size: 11px; font-weight: 700; text-anchor: middle; }
 }
 

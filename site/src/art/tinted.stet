@@ -16,8 +16,8 @@ pub view Hatching() {
       patternUnits="userSpaceOnUse"
       patternTransform="rotate(45)"
     >
-      <rect class="imagined-ink" width="4" height="4" fill-opacity="0.42"/>
-      <rect class="imagined-ink" width="1.1" height="4"/>
+      <rect class="imagined-ink" width="4" height="4" fill-opacity="0.3"/>
+      <rect class="imagined-ink" width="0.7" height="4" fill-opacity="0.8"/>
     </pattern>
     <pattern
       id="lost-hatch"
@@ -26,8 +26,8 @@ pub view Hatching() {
       patternUnits="userSpaceOnUse"
       patternTransform="rotate(-45)"
     >
-      <rect class="lost-ink" width="4" height="4" fill-opacity="0.42"/>
-      <rect class="lost-ink" width="1.1" height="4"/>
+      <rect class="lost-ink" width="4" height="4" fill-opacity="0.3"/>
+      <rect class="lost-ink" width="0.7" height="4" fill-opacity="0.8"/>
     </pattern>
   </svg>
 }
