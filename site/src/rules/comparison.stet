@@ -41,9 +41,9 @@ pub fn verdict(edges: Group) -> Text {
   if edges.edges.all(edge => edge.overshoot == 0) {
     "Every edge is exactly where the doors left it. That’s a remarkable memory."
   } else if mean >= least_lean {
-    "Your edges were {mean} cm too wide on average, so you remembered more than you were shown, as people often do. The mind seems to carry a scene on past its edges, and later takes its own work for something seen."
+    "Your edges were {mean} cm too wide on average, so your memory pushed them outward. People often remember more than they were shown. The mind seems to carry a scene on past its edges, and later takes its own work for something seen."
   } else if -mean >= least_lean {
-    "Your edges were {-mean} cm too tight on average, so you remembered less than you were shown. People often do the opposite, but a busy view can shrink in memory to the things that caught the eye."
+    "Your edges were {-mean} cm too tight on average, so your memory drew them inward. People often do the opposite, but a busy view can shrink in memory to the things that caught the eye."
   } else {
     "Your wide edges and your tight ones about cancel out. People often remember more than they were shown, but on this ride you didn’t lean either way."
   }

@@ -15,7 +15,10 @@ fn finished_tab(errors: [[Int; 4]]) -> BrowserTab {
 test "the headline adds up all four kitchens, and each kitchen has its own shares" {
   tab = finished_tab(mixed_errors)
   expect tab.texts(css("h1")) == ["Your memory added 23% to what the doors showed, and lost 9%."]
-  expect tab.has_text(css("header .lead"), "6 cm too wide on average, so you remembered more")
+  expect tab.has_text(
+    css("header .lead"),
+    "6 cm too wide on average, so your memory pushed them outward",
+  )
   for i, shares in [
     "31% imagined, 5% lost",
     "19% imagined, 4% lost",
