@@ -106,6 +106,8 @@ pub fn Rect.without(self, other: Rect) -> List<Rect> {
       == if @covers(x, y) and not other.covers(x, y) { 1 } else { 0 }
   }
 
+  claim @is_empty() or result.is_empty() == other.contains(self)
+
   hole = @shared_with(other)
   if hole.is_empty() { return [self] }
 
@@ -120,6 +122,11 @@ pub fn Rect.without(self, other: Rect) -> List<Rect> {
 
 // How far one edge lies outside the same edge of `truth`. It's negative if it lies inside.
 pub fn Rect.overshoot(self, truth: Rect, side: Side) -> Int {
+  claim result.abs() == (@edge(side) - truth.edge(side)).abs()
+
+  // Moving only this edge of the truth here makes it larger just when the result is positive.
+  claim (result >= 0) == truth.with_edge(side, @edge(side)).contains(truth)
+
   match side {
     :left => truth.left - @left
     :top => truth.top - @top

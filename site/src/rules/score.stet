@@ -54,7 +54,36 @@ fn only_in(inside: Rect, outside: Rect, things: [Thing]) -> List<Thing> {
 // One edge of one answer. Its overshoot is positive if it takes in more than was shown.
 pub data Edge { floor: Int, side: Side, kind: EdgeKind, overshoot: Int }
 
+// What an edge's overshoot has to be. It's written out here so that it shares nothing with the
+// code.
+pub spec fn true_error(recall: Recall, side: Side) -> Int {
+  (answer, shown) = (recall.answer, recall.stop.shown)
+  match side {
+    :left => shown.left - answer.left
+    :top => shown.top - answer.top
+    :right => answer.right - shown.right
+    :bottom => answer.bottom - shown.bottom
+  }
+}
+
+// The numbers can't contradict the tints. Something is tinted as imagined just when an edge is
+// called too wide, and as lost just when one is called too tight.
+pub proof fn errors_agree_with_tints(recall: Recall) {
+  require not recall.answer.is_empty()
+  claim recall.imagined().is_empty() == every side: Side { true_error(recall, side) <= 0 }
+  claim recall.lost().is_empty() == every side: Side { true_error(recall, side) >= 0 }
+}
+
 pub fn Recall.edge(self, side: Side) -> Edge {
+  claim result.floor == @floor and result.side == side
+  claim result.overshoot == true_error(self, side)
+
+  // Its kind is what the doorway's edge really ran across, and that isn't also the other kind.
+  claim every kind: EdgeKind {
+    (result.kind == kind) == view.has_kind(@stop.shown, side, kind, @stop.things)
+  }
+
+  proof stop.has_one_kind(@stop, side)
   Edge {
     floor: @floor,
     side,
@@ -64,6 +93,13 @@ pub fn Recall.edge(self, side: Side) -> Edge {
 }
 
 pub fn Recall.things_cut(self, side: Side) -> List<Thing> {
+  // A cutting edge always has something to name, and all that it names was cut.
+  claim result.is_empty() == (@stop.pattern.kind_of(side) == :clear)
+  claim every thing in result {
+    @stop.things.has(thing) and view.cuts(@stop.shown, side, thing)
+  }
+
+  proof stop.has_one_kind(@stop, side)
   @stop.things.filter(thing => view.cuts(@stop.shown, side, thing))
 }
 

@@ -99,6 +99,19 @@ pub proof fn has_both_kinds_of_edge(stop: Stop) {
   }
 }
 
+// An edge is of the kind that the pattern says, and never of the other kind as well.
+pub proof fn has_one_kind(stop: Stop, side: Side) {
+  claim view.has_kind(stop.shown, side, :cutting, stop.things)
+    == (stop.pattern.kind_of(side) == :cutting)
+  claim view.has_kind(stop.shown, side, :clear, stop.things)
+    == (stop.pattern.kind_of(side) == :clear)
+
+  has_both_kinds_of_edge(stop)
+  if view.has_kind(stop.shown, side, :clear, stop.things) {
+    view.nothing_touches_a_clear_edge(stop.shown, side, stop.things)
+  }
+}
+
 type Error = Int where -40 <= it <= 40
 
 // Neither the room's sides nor the frame's least size keeps a player from being wrong by 40 cm,
