@@ -6,21 +6,79 @@ import ./view { EdgeKind }
 // Some of a ride's edges. Its figures are in whole centimeters.
 pub data Group { edges: List<Edge> } where not edges.is_empty()
 
-pub fn all_edges(all: [Recall]) -> Group {
-  Group { edges: all.flat_map(recall => Side.all.map(side => recall.edge(side))) }
+// One answer's errors, added up over the sides where the doorway's edge was of this kind.
+pub spec fn error_of_kind(recall: Recall, kind: EdgeKind) -> Int {
+  Side.all.sum(side => if recall.stop.pattern.kind_of(side) == kind {
+    score.true_error(recall, side)
+  } else {
+    0
+  })
 }
 
+spec fn total_of_kind(edges: [Edge], kind: EdgeKind) -> Int {
+  edges.sum(edge => if edge.kind == kind { edge.overshoot } else { 0 })
+}
+
+fn edges_of(recall: Recall) -> List<Edge> {
+  claim result.size == 4 and every i in 0..4 { result[i] == recall.edge(Side.all[i]) }
+  claim every kind: EdgeKind { result.count(edge => edge.kind == kind) == 2 }
+  claim every kind: EdgeKind { total_of_kind(result, kind) == error_of_kind(recall, kind) }
+
+  [recall.edge(:left), recall.edge(:top), recall.edge(:right), recall.edge(:bottom)]
+}
+
+pub fn all_edges(all: [Recall]) -> Group {
+  // Each answer's four edges are there once, in order.
+  claim result.edges.size == 4 * all.size
+  claim every i, edge in result.edges { edge == all[i / 4].edge(Side.all[i % 4]) }
+  claim every kind: EdgeKind {
+    result.edges.count(edge => edge.kind == kind) == 2 * all.size
+  }
+
+  claim every kind: EdgeKind {
+    total_of_kind(result.edges, kind) == all.sum(recall => error_of_kind(recall, kind))
+  }
+
+  var edges = List<Edge>()
+  for at, recall in all {
+    invariant edges.size == 4 * at
+    invariant every i, edge in edges { edge == all[i / 4].edge(Side.all[i % 4]) }
+    invariant every kind: EdgeKind { edges.count(edge => edge.kind == kind) == 2 * at }
+    invariant every kind: EdgeKind {
+      total_of_kind(edges, kind) == all[..at].sum(done => error_of_kind(done, kind))
+    }
+
+    edges += edges_of(recall)
+  }
+
+  Group { edges }
+}
+
+// Each kitchen gives two edges of each kind, so a ride gives eight.
 pub fn group(all: [Recall], kind: EdgeKind) -> Group {
+  claim every edge: Edge {
+    result.edges.has(edge) == (edge.kind == kind and all_edges(all).edges.has(edge))
+  }
+
+  claim result.edges.size == 2 * all.size
+  claim result.edges.sum(edge => edge.overshoot) == all.sum(recall => error_of_kind(recall, kind))
+
   Group { edges: all_edges(all).edges.filter(edge => edge.kind == kind) }
 }
 
 pub fn Group.total(self) -> Int { @edges.sum(edge => edge.overshoot) }
 
 // Here a wide edge and a tight one cancel out, which leaves the way that memory leans.
-pub fn Group.mean_overshoot(self) -> Int { score.divide_rounded(@total(), @edges.size) }
+pub fn Group.mean_overshoot(self) -> Int {
+  claim score.is_rounded(result, @edges.sum(edge => edge.overshoot), @edges.size)
+
+  score.divide_rounded(@total(), @edges.size)
+}
 
 // Here they don't, which leaves how exact it is.
 pub fn Group.mean_miss(self) -> Int {
+  claim score.is_rounded(result, @edges.sum(edge => edge.overshoot.abs()), @edges.size)
+
   score.divide_rounded(@edges.sum(edge => edge.overshoot.abs()), @edges.size)
 }
 

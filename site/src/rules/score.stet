@@ -114,10 +114,17 @@ pub fn areas(all: [Recall]) -> Areas {
   }
 }
 
-// Halves are rounded away from zero, so that rounding favors neither outward nor inward.
+// Whether `whole` is the nearest whole number to amount / divisor. Halves are rounded away from
+// zero, so that rounding favors neither outward nor inward.
+pub spec fn is_rounded(whole: Int, amount: Int, divisor: Int) -> Bool {
+  excess = 2 * (whole * divisor - amount)
+  if amount < 0 { -divisor <= excess < divisor } else { -divisor < excess <= divisor }
+}
+
 pub fn divide_rounded(amount: Int, divisor: Int) -> Int {
   require divisor > 0
   claim -divisor <= 2 * (result * divisor - amount) <= divisor
+  claim is_rounded(result, amount, divisor)
 
   size = (2 * amount.abs() + divisor) / (2 * divisor)
   if amount < 0 { -size } else { size }
