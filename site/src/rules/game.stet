@@ -1,6 +1,6 @@
 // A player's way through one ride. No step changes the ride, so no thing moves between the glimpse
 // and the test.
-import ./frame { Frame }
+import ./frame { Frame, fits }
 import ./rect { Rect, Side }
 import ./ride { Ride, floors }
 import ./stop { Stop }
@@ -21,6 +21,8 @@ pub type Game {
   claim @answers.size <= floors and (@phase == :finished) == (@answers.size == floors)
   // Until then, the first kitchen's frame waits where it starts.
   claim if @phase == :glimpsing { @frame == @ride.stops[0].first_frame() }
+  // Every answer is a frame that the player could have made.
+  claim every answer in @answers { fits(answer) }
 
 pub fn Game.new(take ride: Ride) -> Game {
   claim result.ride == ride and result.phase == :glimpsing and result.glimpsed == 0

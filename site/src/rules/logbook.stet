@@ -4,6 +4,7 @@ import ./comparison
 import ./game { Game }
 import ./ride { RideNumber }
 import ./score
+import ./view { EdgeKind }
 
 const edges_of_a_kind = 8
 
@@ -27,6 +28,14 @@ pub Entry is Json
 pub fn entry_for(played: Game) -> Entry {
   require played.phase == :finished
 
+  spec all = score.recalls(played)
+  claim result.ride == played.ride.number
+  claim result.shown == all.sum(recall => score.shown_area(recall))
+  claim result.imagined == all.sum(recall => score.imagined_area(recall))
+  claim result.lost == all.sum(recall => score.lost_area(recall))
+  claim result.cutting == all.sum(recall => comparison.error_of_kind(recall, :cutting))
+  claim result.clear == all.sum(recall => comparison.error_of_kind(recall, :clear))
+
   recalls = score.recalls(played)
   areas = score.areas(recalls)
   Entry {
@@ -42,12 +51,27 @@ pub fn entry_for(played: Game) -> Entry {
 // The mean overshoots of the cutting edges and of the clear ones.
 pub fn means(entries: [Entry]) -> (Int, Int) {
   require not entries.is_empty()
+  claim score.is_rounded(result.0, entries.sum(entry => entry.cutting), 8 * entries.size)
+  claim score.is_rounded(result.1, entries.sum(entry => entry.clear), 8 * entries.size)
 
   count = edges_of_a_kind * entries.size
   (
     score.divide_rounded(entries.sum(entry => entry.cutting), count),
     score.divide_rounded(entries.sum(entry => entry.clear), count),
   )
+}
+
+// An entry keeps only totals, and `means` takes each to be of eight edges. That's how many there
+// are, so the logbook gives a ride the same averages as its chart did.
+pub proof fn agrees_with_the_chart(played: Game, kind: EdgeKind) {
+  require played.phase == :finished
+
+  claim if comparison.group(score.recalls(played), kind) returns edges {
+    edges.edges.size == edges_of_a_kind
+      and if means([entry_for(played)]) returns both {
+        edges.mean_overshoot() == if kind == :cutting { both.0 } else { both.1 }
+      }
+  }
 }
 
 pub data Logbook { entries: List<Entry> = [] }

@@ -25,6 +25,8 @@ pub fn Rect.height(self) -> Int { @bottom - @top }
 pub fn Rect.is_empty(self) -> Bool { @right <= @left or @bottom <= @top }
 
 pub fn Rect.area(self) -> Int {
+  claim result == shared_area(self, self)
+
   if @is_empty() { 0 } else { @width() * @height() }
 }
 
@@ -99,6 +101,12 @@ pub fn Rect.joined_with(self, other: Rect) -> Rect {
 
 pub fn Rect.overlaps(self, other: Rect) -> Bool { not @shared_with(other).is_empty() }
 
+// How many square centimeters both cover.
+pub spec fn shared_area(a: Rect, b: Rect) -> Int {
+  max(0, min(a.right, b.right) - max(a.left, b.left))
+    * max(0, min(a.bottom, b.bottom) - max(a.top, b.top))
+}
+
 // What's left once `other` is taken away, in pieces that don't overlap.
 pub fn Rect.without(self, other: Rect) -> List<Rect> {
   claim every x: Int, y: Int {
@@ -107,6 +115,8 @@ pub fn Rect.without(self, other: Rect) -> List<Rect> {
   }
 
   claim @is_empty() or result.is_empty() == other.contains(self)
+  claim result.sum(piece => shared_area(piece, piece))
+    == shared_area(self, self) - shared_area(self, other)
 
   hole = @shared_with(other)
   if hole.is_empty() { return [self] }
@@ -117,6 +127,20 @@ pub fn Rect.without(self, other: Rect) -> List<Rect> {
     Rect { ..hole, left: hole.right, right: @right },
     Rect { ..self, top: hole.bottom },
   ]
+  prove shared_area(self, other) == (hole.right - hole.left) * (hole.bottom - hole.top)
+  prove shared_area(self, self) == (@right - @left) * (@bottom - @top)
+  prove shared_area(pieces[0], pieces[0]) == (@right - @left) * (hole.top - @top)
+  prove shared_area(pieces[1], pieces[1]) == (hole.left - @left) * (hole.bottom - hole.top)
+  prove shared_area(pieces[2], pieces[2]) == (@right - hole.right) * (hole.bottom - hole.top)
+  prove shared_area(pieces[3], pieces[3]) == (@right - @left) * (@bottom - hole.bottom)
+  prove pieces.sum(piece => shared_area(piece, piece))
+    == shared_area(self, self) - shared_area(self, other)
+  proof filter_sum(pieces, piece => not piece.is_empty(), piece => shared_area(piece, piece))
+  proof sum_same(
+    pieces,
+    piece => if not piece.is_empty() { shared_area(piece, piece) } else { 0 },
+    piece => shared_area(piece, piece),
+  )
   pieces.filter(piece => not piece.is_empty())
 }
 

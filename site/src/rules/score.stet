@@ -1,6 +1,6 @@
 // Compares what a player remembered with what the doors showed.
 import ./game { Game }
-import ./rect { Rect, Side }
+import ./rect { Rect, Side, shared_area }
 import ./stop { Stop }
 import ./things { Thing }
 import ./view { EdgeKind }
@@ -106,12 +106,32 @@ pub fn Recall.things_cut(self, side: Side) -> List<Thing> {
 // In square centimeters.
 pub data Areas { shown: Int, imagined: Int, lost: Int }
 
+pub spec fn shown_area(recall: Recall) -> Int { shared_area(recall.stop.shown, recall.stop.shown) }
+
+pub spec fn imagined_area(recall: Recall) -> Int {
+  shared_area(recall.answer, recall.answer) - shared_area(recall.answer, recall.stop.shown)
+}
+
+pub spec fn lost_area(recall: Recall) -> Int {
+  shown_area(recall) - shared_area(recall.stop.shown, recall.answer)
+}
+
 pub fn areas(all: [Recall]) -> Areas {
+  claim result.shown == all.sum(recall => shown_area(recall))
+  claim result.imagined == all.sum(recall => imagined_area(recall))
+  claim result.lost == all.sum(recall => lost_area(recall))
+
   Areas {
     shown: all.sum(recall => recall.stop.shown.area()),
-    imagined: all.sum(recall => recall.imagined().sum(piece => piece.area())),
-    lost: all.sum(recall => recall.lost().sum(piece => piece.area())),
+    imagined: all.sum(recall => total_area(recall.imagined())),
+    lost: all.sum(recall => total_area(recall.lost())),
   }
+}
+
+fn total_area(pieces: [Rect]) -> Int {
+  claim result == pieces.sum(piece => shared_area(piece, piece))
+
+  pieces.sum(piece => piece.area())
 }
 
 // Whether `whole` is the nearest whole number to amount / divisor. Halves are rounded away from

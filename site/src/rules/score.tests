@@ -1,24 +1,8 @@
 import ./comparison
+import ./helpers { finished_game }
 import ./ride { Ride }
 
-// Plays ride 1, with `answer` choosing each frame.
-fn play(answer: fn(Stop) -> Rect) -> List<Recall> {
-  var played = Game(Ride(1))
-  for _ in 0..4 { played.finish_glimpse() }
-  played.start_framing()
-  for stop in Ride(1).stops {
-    wanted = answer(stop)
-
-    // An edge may have to wait for the opposite one to get out of its way.
-    for _ in 0..2 {
-      for side in Side.all { played.move_edge(side, wanted.edge(side)) }
-    }
-
-    played.keep_frame()
-  }
-
-  recalls(played)
-}
+fn play(answer: fn(Stop) -> Rect) -> List<Recall> { recalls(finished_game(1, answer)) }
 
 fn overshoots(all: [Recall], kind: EdgeKind) -> List<Int> {
   comparison.group(all, kind).edges.map(edge => edge.overshoot)
