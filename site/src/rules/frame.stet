@@ -29,10 +29,18 @@ pub fn Frame.reach(self, side: Side) -> (Int, Int) {
   }
 }
 
+// Whether `after` is `before` with one edge as near to `at` as any frame that fits has it.
+pub spec fn is_moved(before: Rect, after: Rect, side: Side, at: Int) -> Bool {
+  after == before.with_edge(side, after.edge(side)) and every place in 0..=room.width {
+    if fits(before.with_edge(side, place)) { (after.edge(side) - at).abs() <= (place - at).abs() }
+  }
+}
+
 // Moves one edge as near to `at` as it can go.
 pub fn Frame.move(edit self, side: Side, at: Int) {
   claim every other: Side { other == side or @rect.edge(other) == old @rect.edge(other) }
   claim if 0 <= at <= room.width and fits(old @rect.with_edge(side, at)) { @rect.edge(side) == at }
+  claim is_moved(old @rect, @rect, side, at)
 
   (least, greatest) = @reach(side)
   @rect = @rect.with_edge(side, at.clamp(least, greatest))

@@ -31,10 +31,17 @@ pub fn Game.new(take ride: Ride) -> Game {
   Game { ride, phase: :glimpsing, glimpsed: 0, frame, answers: [] }
 }
 
-pub fn Game.next_glimpse(self) -> read Stop? { @ride.stops.get(@glimpsed) }
+pub fn Game.next_glimpse(self) -> read Stop? {
+  claim if @glimpsed < floors { result == @ride.stops[@glimpsed] } else { result is none }
+
+  @ride.stops.get(@glimpsed)
+}
 
 // The kitchens are revisited in the order that they were glimpsed, so each waits about as long.
 pub fn Game.being_framed(self) -> read Stop? {
+  // It's the kitchen that the next answer will be scored against.
+  claim if @phase == :framing { result == @ride.stops[@answers.size] } else { result is none }
+
   if @phase != :framing { return none }
   @ride.stops.get(@answers.size)
 }
@@ -47,12 +54,19 @@ pub fn Game.finish_glimpse(edit self) {
 
 pub fn Game.start_framing(edit self) {
   claim identical(self, Game { ..old self, phase: @phase })
+  claim @phase
+    == if old @phase == :glimpsing and @glimpsed == floors { :framing } else { old @phase }
 
   if @phase == :glimpsing and @glimpsed == floors { @phase = :framing }
 }
 
 pub fn Game.move_edge(edit self, side: Side, at: Int) {
   claim identical(self, Game { ..old self, frame: @frame })
+  claim if @phase == :framing {
+    frame.is_moved(old @frame.rect, @frame.rect, side, at)
+  } else {
+    @frame == old @frame
+  }
 
   if @phase == :framing { @frame.move(side, at) }
 }
