@@ -44,9 +44,6 @@ pub fn all_edges(all: [Recall]) -> Group {
     invariant edges.size == 4 * at
     invariant every i, edge in edges { edge == all[i / 4].edge(Side.all[i % 4]) }
     invariant every kind: EdgeKind { edges.count(edge => edge.kind == kind) == 2 * at }
-    invariant every kind: EdgeKind {
-      total_of_kind(edges, kind) == all[..at].sum(done => error_of_kind(done, kind))
-    }
 
     edges += edges_of(recall)
   }

@@ -127,6 +127,8 @@ pub fn Rect.without(self, other: Rect) -> List<Rect> {
     Rect { ..hole, left: hole.right, right: @right },
     Rect { ..self, top: hole.bottom },
   ]
+
+  // The four pieces and the hole make up the whole, and an empty piece adds nothing.
   prove shared_area(self, other) == (hole.right - hole.left) * (hole.bottom - hole.top)
   prove shared_area(self, self) == (@right - @left) * (@bottom - @top)
   prove shared_area(pieces[0], pieces[0]) == (@right - @left) * (hole.top - @top)

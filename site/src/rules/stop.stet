@@ -106,7 +106,6 @@ pub proof fn has_one_kind(stop: Stop, side: Side) {
   claim view.has_kind(stop.shown, side, :clear, stop.things)
     == (stop.pattern.kind_of(side) == :clear)
 
-  has_both_kinds_of_edge(stop)
   if view.has_kind(stop.shown, side, :clear, stop.things) {
     view.nothing_touches_a_clear_edge(stop.shown, side, stop.things)
   }
