@@ -2,10 +2,12 @@
 
 A two-minute memory experiment. An elevator opens for a moment on each of four generated kitchens. Then you stand in each whole room, and drag four edges to frame exactly what you saw. The reveal tints what you imagined and what you lost, and compares the edges that cut through something with those that crossed bare wall.
 
-    stet run --watch    # serves it at http://127.0.0.1:8080
-    stet test           # needs Node 22.15 or later, and Chromium
+    stet run --watch          # serves it at http://127.0.0.1:8080
+    stet test --scripts       # needs Node 22.15 or later, and Chromium
     stet prove
-    stet release        # writes the site to site/dist
+    stet release --scripts    # writes the site to site/dist
+
+Without `--scripts`, the tests that read screenshots can't run, and the verdict is "inconclusive".
 
 It's written in Stet, whose pages are experimental. It has only been tried in Chromium.
 

@@ -48,6 +48,30 @@ pub fn rect_drawn(tab: BrowserTab, selector: Str) -> Rect {
   Rect { left, top, right, bottom }
 }
 
+// Presses 3 cm outside the middle of an edge, and returns that point.
+pub fn press_edge(tab: BrowserTab, side: Side) -> (F64, F64) {
+  line = rect_drawn(tab, ".frame").grown(3).line(side)
+  (x, y) = (F64(line.left + line.right) / 2.0, F64(line.top + line.bottom) / 2.0)
+  area = tab.bounding_box(css(".editor"))
+  tab.point_at(css(".editor"), x * area.width / 560.0, y * area.height / 336.0)
+  tab.pointer_down()
+  (x, y)
+}
+
+// Moves the frame's edges by the mouse, which in Chromium is much quicker than the keyboard.
+pub fn drag_frame(tab: BrowserTab, wanted: Rect) {
+  was = rect_drawn(tab, ".frame")
+  for side in Side.all {
+    (x, y) = press_edge(tab, side)
+    distance = F64(wanted.edge(side) - was.edge(side))
+    (across, down) = if side.is_upright() { (distance, 0.0) } else { (0.0, distance) }
+    tab.point_at(css("svg.room"), x + across, y + down)
+    tab.pointer_up()
+  }
+
+  expect rect_drawn(tab, ".frame") == wanted
+}
+
 // Moves the frame's edges by the keyboard.
 fn set_frame(tab: BrowserTab, wanted: Rect) {
   for side in Side.all {

@@ -1,5 +1,5 @@
 import test_tabs { BrowserTab, css, wait }
-import ../helpers { keep_frame, open_ride, reach_framing, rect_drawn }
+import ../helpers { keep_frame, open_ride, press_edge, reach_framing, rect_drawn }
 import ../rules/rect { Rect, Side }
 import ../rules/ride { Ride }
 
@@ -62,16 +62,6 @@ test "the arrow keys move an edge along its own direction, and Shift takes long 
     == Rect { left: was.left - 1, top: was.top + 1, right: was.right + 10, bottom: was.bottom - 10 }
   expect tab.attribute("Left edge", "aria-valuenow") == "{was.left - 1}"
   expect tab.attribute("Top edge", "aria-valuenow") == "{336 - was.top - 1}"
-}
-
-// Presses 3 cm outside the middle of an edge, and returns that point.
-fn press_edge(tab: BrowserTab, side: Side) -> (F64, F64) {
-  line = frame_of(tab).grown(3).line(side)
-  (x, y) = (F64(line.left + line.right) / 2.0, F64(line.top + line.bottom) / 2.0)
-  area = tab.bounding_box(css(".editor"))
-  tab.point_at(css(".editor"), x * area.width / 560.0, y * area.height / 336.0)
-  tab.pointer_down()
-  (x, y)
 }
 
 test "a dragged edge moves as far as the pointer does, alone, until it's let go" {

@@ -1,0 +1,81 @@
+// Lets a test see what the player sees, by reading the pixels of Chromium's screenshots. They're
+// left in tmp/screenshots, to look at when a test fails.
+import test_tabs { BoundingBox, BrowserTab, css }
+import ../helpers { drag_frame, keep_frame, open_ride, reach_framing }
+import ../rules/rect { Rect }
+import ../rules/ride { floors }
+import ../rules/room
+
+// screenshots.mjs answers this.
+pub port Screenshots {
+  // Cuts an area into a grid, and gives each cell's mean red, green and blue, a row at a time.
+  sample(name: Str, area: BoundingBox, columns: Int, rows: Int) -> List<u8>
+}
+
+// Each is from 0 to 255.
+pub data Color { red: F64, green: F64, blue: F64 }
+
+pub fn rgb(hex: Int) -> Color {
+  Color { red: F64(hex >> 16), green: F64((hex >> 8) & 255), blue: F64(hex & 255) }
+}
+
+pub fn Color.distance(self, other: Color) -> F64 {
+  max((@red - other.red).abs(), max((@green - other.green).abs(), (@blue - other.blue).abs()))
+}
+
+// An area of the screen that ought to show `part` of a room, with a color for each square
+// centimeter.
+pub type Picture { pub readonly part: Rect, screenshot: Text, area: BoundingBox, cells: List<u8> }
+
+// Tests run side by side, so each has to give its screenshots names of its own.
+pub fn photograph(tab: BrowserTab, name: Str, area: BoundingBox, part: Rect) -> Picture {
+  tab.screenshot(name)
+  cells = Screenshots.sample(name, area, part.width(), part.height())
+  Picture { part, screenshot: name, area, cells }
+}
+
+// The mean color of a patch of the room.
+pub fn Picture.color(self, patch: Rect) -> Color {
+  require @part.contains(patch) and not patch.is_empty()
+
+  var red = 0, green = 0, blue = 0
+  for y in patch.top..patch.bottom {
+    for x in patch.left..patch.right {
+      at = 3 * ((y - @part.top) * @part.width() + x - @part.left)
+      red += @cells[at]
+      green += @cells[at + 1]
+      blue += @cells[at + 2]
+    }
+  }
+
+  size = F64(patch.area())
+  Color { red: F64(red) / size, green: F64(green) / size, blue: F64(blue) / size }
+}
+
+// Where an element is painted. Chromium lays it out in fractions of a pixel, and then rounds.
+pub fn painted_box(tab: BrowserTab, selector: Str) -> BoundingBox {
+  box = tab.bounding_box(css(selector))
+  (x, y) = (box.x.round(), box.y.round())
+  BoundingBox {
+    x,
+    y,
+    width: (box.x + box.width).round() - x,
+    height: (box.y + box.height).round() - y,
+  }
+}
+
+// A ride's four kitchens, as they look with the frame opened out to the whole room. room.tests
+// holds these to the rules, and the other tests hold each other picture to these.
+pub fn whole_rooms(number: Int, name: Str) -> List<Picture> {
+  tab = open_ride(number)
+
+  // This draws the room at two pixels to the centimeter.
+  tab.resize(1280, 910)
+  reach_framing(tab)
+  List.filled_by(floors, floor => {
+    drag_frame(tab, room.whole)
+    picture = photograph(tab, "{name}-room-{floor + 1}", painted_box(tab, ".editor"), room.whole)
+    keep_frame(tab)
+    picture
+  })
+}
