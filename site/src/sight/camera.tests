@@ -2,7 +2,7 @@
 // left in tmp/screenshots, to look at when a test fails.
 import test_tabs { BoundingBox, BrowserTab, css }
 import ../helpers { drag_frame, keep_frame, open_ride, reach_framing }
-import ../rules/rect { Rect }
+import ../rules/rect { Rect, Side }
 import ../rules/ride { floors }
 import ../rules/room
 
@@ -50,6 +50,48 @@ pub fn Picture.color(self, patch: Rect) -> Color {
 
   size = F64(patch.area())
   Color { red: F64(red) / size, green: F64(green) / size, blue: F64(blue) / size }
+}
+
+pub fn Picture.pixels_per_cm(self) -> F64 { @area.width / F64(@part.width()) }
+
+// Where a patch of the room ought to be on the screen.
+pub fn Picture.place_of(self, patch: Rect) -> BoundingBox {
+  (across, down) = (@pixels_per_cm(), @area.height / F64(@part.height()))
+  BoundingBox {
+    x: @area.x + F64(patch.left - @part.left) * across,
+    y: @area.y + F64(patch.top - @part.top) * down,
+    width: F64(patch.width()) * across,
+    height: F64(patch.height()) * down,
+  }
+}
+
+// The colors of an area of the same screenshot, in that many cells from end to end of its longer
+// side.
+pub fn Picture.colors_along(self, area: BoundingBox, count: Int) -> List<Color> {
+  (columns, rows) = if area.width > area.height { (count, 1) } else { (1, count) }
+  Screenshots.sample(@screenshot, area, columns, rows)
+    .chunks(3)
+    .map(bytes => Color { red: F64(bytes[0]), green: F64(bytes[1]), blue: F64(bytes[2]) })
+}
+
+// Moves every side outward, or inward if `pixels` is negative.
+pub fn grown(box: BoundingBox, pixels: F64) -> BoundingBox {
+  BoundingBox {
+    x: box.x - pixels,
+    y: box.y - pixels,
+    width: box.width + 2.0 * pixels,
+    height: box.height + 2.0 * pixels,
+  }
+}
+
+// A strip of one pixel along one side of a box.
+pub fn strip(box: BoundingBox, side: Side) -> BoundingBox {
+  match side {
+    :left => BoundingBox { ..box, x: box.x - 0.5, width: 1.0 }
+    :top => BoundingBox { ..box, y: box.y - 0.5, height: 1.0 }
+    :right => BoundingBox { ..box, x: box.x + box.width - 0.5, width: 1.0 }
+    :bottom => BoundingBox { ..box, y: box.y + box.height - 0.5, height: 1.0 }
+  }
 }
 
 // Where an element is painted. Chromium lays it out in fractions of a pixel, and then rounds.
