@@ -40,6 +40,7 @@ test "every thing is drawn in the whole room just where it was in the glimpse" {
   for floor, stop in Ride(2).stops {
     expect things_drawn(tab, ".room") == glimpses[floor]
       and glimpses[floor].size == stop.things.size
+    expect things_drawn(tab, ".close-up") == glimpses[floor]
     for i, thing in stop.things {
       expect glimpses[floor][i].starts_with("{thing.kind.name} {thing.left} {thing.top} ")
     }

@@ -52,7 +52,12 @@ pub fn Picture.color(self, patch: Rect) -> Color {
   Color { red: F64(red) / size, green: F64(green) / size, blue: F64(blue) / size }
 }
 
-pub fn Picture.pixels_per_cm(self) -> F64 { @area.width / F64(@part.width()) }
+fn Picture.pixels_per_cm(self) -> F64 { @area.width / F64(@part.width()) }
+
+// How many centimeters it takes to cover this many pixels.
+pub fn Picture.cm_across(self, pixels: F64) -> Int {
+  (pixels / @pixels_per_cm()).ceil().to_int() else panic("the picture has no width")
+}
 
 // Where a patch of the room ought to be on the screen.
 pub fn Picture.place_of(self, patch: Rect) -> BoundingBox {
@@ -84,14 +89,26 @@ pub fn grown(box: BoundingBox, pixels: F64) -> BoundingBox {
   }
 }
 
-// A strip of one pixel along one side of a box.
+// The row or column of pixels that one side of a box runs through.
 pub fn strip(box: BoundingBox, side: Side) -> BoundingBox {
   match side {
-    :left => BoundingBox { ..box, x: box.x - 0.5, width: 1.0 }
-    :top => BoundingBox { ..box, y: box.y - 0.5, height: 1.0 }
-    :right => BoundingBox { ..box, x: box.x + box.width - 0.5, width: 1.0 }
-    :bottom => BoundingBox { ..box, y: box.y + box.height - 0.5, height: 1.0 }
+    :left => BoundingBox { ..box, x: box.x.floor(), width: 1.0 }
+    :top => BoundingBox { ..box, y: box.y.floor(), height: 1.0 }
+    :right => BoundingBox { ..box, x: (box.x + box.width).floor(), width: 1.0 }
+    :bottom => BoundingBox { ..box, y: (box.y + box.height).floor(), height: 1.0 }
   }
+}
+
+// What percentage of one edge is drawn in this color. Of the two rows of pixels that a thin line
+// runs between, it may fill only one.
+pub fn Picture.percent_lined(self, outlined: Rect, side: Side, ink: Color) -> Int {
+  [-0.5, 0.5]
+      .map(offset => {
+        row = strip(grown(@place_of(outlined), offset), side)
+        @colors_along(row, 100).count(color => color.distance(ink) < 24.0)
+      })
+      .max()
+    else 0
 }
 
 // Where an element is painted. Chromium lays it out in fractions of a pixel, and then rounds.

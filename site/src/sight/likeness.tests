@@ -32,7 +32,7 @@ const greatest_misfit = 28.0
 // none for a patch that something else may cover, such as a line or a label.
 pub fn first_difference(picture: Picture, whole: Picture, wash_at: fn(Rect) -> Wash?) -> Rect? {
   // A patch is at least 3 cm and 6 pixels across.
-  size = max(3, (6.0 / picture.pixels_per_cm()).ceil().to_int_clamped(1, 100))
+  size = max(3, picture.cm_across(6.0))
   all = patches(picture.part, size)
   expect 2 * all.count(patch => wash_at(patch) is none) < all.size
   for patch in all {
@@ -41,6 +41,12 @@ pub fn first_difference(picture: Picture, whole: Picture, wash_at: fn(Rect) -> W
   }
 
   none
+}
+
+// Whether a patch is within three pixels of a rectangle's outline, where a line may be drawn.
+pub fn is_near_outline(patch: Rect, outlined: Rect, picture: Picture) -> Bool {
+  reach = picture.cm_across(3.0)
+  outlined.grown(reach).overlaps(patch) and not outlined.grown(-reach).contains(patch)
 }
 
 // Squares that cover an area. The last in each row and column are moved back to fit.
