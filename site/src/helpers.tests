@@ -48,6 +48,15 @@ pub fn rect_drawn(tab: BrowserTab, selector: Str) -> Rect {
   Rect { left, top, right, bottom }
 }
 
+// What's drawn of one kitchen: each thing's kind, place, color and direction.
+pub fn things_drawn(tab: BrowserTab, picture: Str) -> List<Text> {
+  List.filled_by(tab.count(css("{picture} .thing")), i => {
+    thing = "{picture} .scene > svg:nth-of-type({i + 1})"
+    parts = ["data-kind", "x", "y", "class"].filter_map(name => tab.attribute(css(thing), name))
+    "{parts.join(" ")} {tab.attribute(css("{thing} > g"), "transform") else ""}"
+  })
+}
+
 // Presses 3 cm outside the middle of an edge, and returns that point.
 pub fn press_edge(tab: BrowserTab, side: Side) -> (F64, F64) {
   line = rect_drawn(tab, ".frame").grown(3).line(side)

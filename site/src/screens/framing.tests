@@ -1,5 +1,5 @@
 import test_tabs { BrowserTab, css, wait }
-import ../helpers { keep_frame, open_ride, press_edge, reach_framing, rect_drawn }
+import ../helpers { keep_frame, open_ride, press_edge, reach_framing, rect_drawn, things_drawn }
 import ../rules/rect { Rect, Side }
 import ../rules/ride { Ride }
 
@@ -14,15 +14,6 @@ fn framing_tab() -> BrowserTab {
 }
 
 fn frame_of(tab: BrowserTab) -> Rect { rect_drawn(tab, ".frame") }
-
-// What's drawn of one kitchen: each thing's kind, place, color and direction.
-fn things_drawn(tab: BrowserTab, picture: Str) -> List<Text> {
-  List.filled_by(tab.count(css("{picture} .thing")), i => {
-    thing = "{picture} .scene > svg:nth-of-type({i + 1})"
-    parts = ["data-kind", "x", "y", "class"].filter_map(name => tab.attribute(css(thing), name))
-    "{parts.join(" ")} {tab.attribute(css("{thing} > g"), "transform") else ""}"
-  })
-}
 
 test "every thing is drawn in the whole room just where it was in the glimpse" {
   set_time_limit(120s)

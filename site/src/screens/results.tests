@@ -1,6 +1,9 @@
 import test_tabs { BrowserTab, css }
-import ../helpers { keep_frame, mixed_errors, open_ride, play_ride, reach_framing, rect_drawn }
+import ../helpers {
+  keep_frame, mixed_errors, open_ride, play_ride, reach_framing, rect_drawn, things_drawn,
+}
 import ../rules/rect { Rect }
+import ../rules/ride { Ride }
 
 with test_tabs
 
@@ -43,6 +46,27 @@ test "a kitchen's picture tints just what was imagined and just what was lost" {
       "M0 238H161V244H0z", "M334 118H560V238H334z", "M329 238H560V244H329z", "M0 244H560V336H0z",
     ].join("")
   expect tab.texts(css(".edge-label")) == ["+32 cm", "+10 cm", "+5 cm", "−6 cm"]
+}
+
+test "each kitchen's picture and its tab hold all of its things, and the same tints" {
+  tab = finished_tab(mixed_errors)
+  for floor, stop in Ride(1).stops {
+    tab.click("Floor {floor + 1}")
+    drawn = things_drawn(tab, "figure")
+    expect drawn.size == stop.things.size
+    for i, thing in stop.things {
+      expect drawn[i].starts_with("{thing.kind.name} {thing.left} {thing.top} ")
+    }
+
+    chosen = `[role="tab"][aria-selected="true"]`
+    expect things_drawn(tab, chosen) == drawn
+    for tint in [".imagined", ".lost"] {
+      for name in ["d", "fill"] {
+        expect tab.attribute(css("{chosen} {tint}"), name)
+          == tab.attribute(css("figure {tint}"), name)
+      }
+    }
+  }
 }
 
 test "each edge says what it crossed, and how it was remembered" {

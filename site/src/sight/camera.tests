@@ -25,7 +25,12 @@ pub fn Color.distance(self, other: Color) -> F64 {
 
 // An area of the screen that ought to show `part` of a room, with a color for each square
 // centimeter.
-pub type Picture { pub readonly part: Rect, screenshot: Text, area: BoundingBox, cells: List<u8> }
+pub type Picture {
+  pub readonly part: Rect,
+  pub readonly screenshot: Text,
+  area: BoundingBox,
+  cells: List<u8>,
+}
 
 // Tests run side by side, so each has to give its screenshots names of its own.
 pub fn photograph(tab: BrowserTab, name: Str, area: BoundingBox, part: Rect) -> Picture {
@@ -70,11 +75,11 @@ pub fn Picture.place_of(self, patch: Rect) -> BoundingBox {
   }
 }
 
-// The colors of an area of the same screenshot, in that many cells from end to end of its longer
+// The colors of an area of a screenshot, in that many cells from end to end of its longer
 // side.
-pub fn Picture.colors_along(self, area: BoundingBox, count: Int) -> List<Color> {
+pub fn colors_along(screenshot: Str, area: BoundingBox, count: Int) -> List<Color> {
   (columns, rows) = if area.width > area.height { (count, 1) } else { (1, count) }
-  Screenshots.sample(@screenshot, area, columns, rows)
+  Screenshots.sample(screenshot, area, columns, rows)
     .chunks(3)
     .map(bytes => Color { red: F64(bytes[0]), green: F64(bytes[1]), blue: F64(bytes[2]) })
 }
@@ -105,22 +110,17 @@ pub fn Picture.percent_lined(self, outlined: Rect, side: Side, ink: Color) -> In
   [-0.5, 0.5]
       .map(offset => {
         row = strip(grown(@place_of(outlined), offset), side)
-        @colors_along(row, 100).count(color => color.distance(ink) < 24.0)
+        colors_along(@screenshot, row, 100).count(color => color.distance(ink) < 24.0)
       })
       .max()
     else 0
 }
 
-// Where an element is painted. Chromium lays it out in fractions of a pixel, and then rounds.
+// Where an element's picture is painted. Chromium rounds its corner to a whole pixel, but not its
+// size.
 pub fn painted_box(tab: BrowserTab, selector: Str) -> BoundingBox {
   box = tab.bounding_box(css(selector))
-  (x, y) = (box.x.round(), box.y.round())
-  BoundingBox {
-    x,
-    y,
-    width: (box.x + box.width).round() - x,
-    height: (box.y + box.height).round() - y,
-  }
+  BoundingBox { ..box, x: box.x.round(), y: box.y.round() }
 }
 
 // A ride's four kitchens, as they look with the frame opened out to the whole room. room.tests

@@ -2,7 +2,9 @@ import test_tabs { BoundingBox, BrowserTab, css, wait }
 import ../helpers { open_ride }
 import ../rules/rect { Side }
 import ../rules/ride { Ride }
-import ./camera { Screenshots, grown, painted_box, photograph, rgb, strip, whole_rooms }
+import ./camera {
+  Screenshots, colors_along, grown, painted_box, photograph, rgb, strip, whole_rooms,
+}
 import ./likeness { first_difference, no_wash }
 
 with test_tabs
@@ -39,7 +41,8 @@ test "the open doors show all of the view that's scored, as it is in the whole r
       glimpse = photograph(tab, "doorway-{device.name}-{floor + 1}", doorway, stop.shown)
       expect first_difference(glimpse, rooms[floor], _ => no_wash) == none
       for side in Side.all {
-        expect glimpse.colors_along(strip(jamb, side), 50).all(it => it.distance(rgb(0)) < 30.0)
+        expect colors_along(glimpse.screenshot, strip(jamb, side), 50)
+          .all(it => it.distance(rgb(0)) < 30.0)
       }
 
       wait(3s)

@@ -3,7 +3,9 @@ import ../helpers { drag_frame, keep_frame, open_ride, reach_framing }
 import ../rules/rect { Rect, Side }
 import ../rules/ride { Ride }
 import ../rules/room
-import ./camera { Picture, Screenshots, grown, painted_box, photograph, rgb, strip, whole_rooms }
+import ./camera {
+  Picture, Screenshots, colors_along, grown, painted_box, photograph, rgb, strip, whole_rooms,
+}
 import ./likeness { Wash, first_difference, is_near_outline, no_wash }
 
 with test_tabs
@@ -93,7 +95,7 @@ test "a phone's close-up shows all that's in the frame, and no more" {
 
       expect difference == none
       for side in Side.all {
-        beyond = close_up.colors_along(strip(grown(area, 2.0), side), 50)
+        beyond = colors_along(close_up.screenshot, strip(grown(area, 2.0), side), 50)
         expect beyond.all(color => color.distance(rgb(0)) < 60.0)
       }
     }

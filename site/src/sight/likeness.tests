@@ -24,15 +24,20 @@ pub fn Wash.misfit(self, under: Color, seen: Color) -> F64 {
   nearest.distance(seen) / (1.0 - opacity)
 }
 
-// Drawings at different scales blur their outlines differently, which comes to about 20. Moving one
-// by a centimeter comes to about 60.
-const greatest_misfit = 28.0
+// Drawings at different scales blur their outlines differently. That comes to 29 at worst, where
+// one thing stands on another in a small picture and both outlines are clipped. Moving a large
+// picture by a centimeter comes to about 60.
+const greatest_misfit = 34.0
 
 // Finds a patch where the picture isn't the room under the wash that `wash_at` gives. That gives
 // none for a patch that something else may cover, such as a line or a label.
-pub fn first_difference(picture: Picture, whole: Picture, wash_at: fn(Rect) -> Wash?) -> Rect? {
-  // A patch is at least 3 cm and 6 pixels across.
-  size = max(3, picture.cm_across(6.0))
+pub fn first_difference(
+  picture: Picture,
+  whole: Picture,
+  least_patch: Int = 3,
+  wash_at: fn(Rect) -> Wash?,
+) -> Rect? {
+  size = max(least_patch, picture.cm_across(6.0))
   all = patches(picture.part, size)
   expect 2 * all.count(patch => wash_at(patch) is none) < all.size
   for patch in all {
