@@ -23,21 +23,43 @@ These are proved of the code in site/src/rules, for every call that returns.
 
 | Rule | What's proved | Where |
 |-|-|-|
-| Nothing moves between the glimpse and the test | No step of a game changes its ride, which holds every kitchen and view. Framing can't begin before all four glimpses, nor the reveal before all four answers | game.stet |
+| Nothing moves between the glimpse and the test | No step of a game changes its ride, which holds every kitchen and view. Framing can't begin before all four glimpses, nor the reveal before all four answers. Each answer is scored against the kitchen that was being framed | game.stet, score.stet |
 | Each view has both kinds of edge | Two edges cut through something's solid part, and one of those things is a table, a shelf or a curtain. The other two lie on the wall and touch nothing | stop.stet, view.stet |
-| There's room to err on either side | A frame that's up to 40 cm wrong on every edge, outward or inward, is allowed. An edge goes wherever it's allowed to, and moves no other | stop.stet, frame.stet |
+| There's room to err on either side | A frame that's up to 40 cm wrong on every edge, outward or inward, is allowed. An edge goes as near as it's allowed to where it's put, and moves no other | stop.stet, frame.stet, game.stet |
 | The frame starts too wide and too tight equally often | In every ride, two frames start outside the view on all sides and two inside it. Each side is tried once as cutting and once as clear from each start, and the starting errors cancel out for each kind of edge | ride.stet, stop.stet |
-| The tints are exact | The imagined pieces cover just what was framed and not shown, and the lost pieces just the reverse, with nothing covered twice | score.stet |
+| The tints are exact | The imagined pieces cover just what was framed and not shown, and the lost pieces just the reverse, with nothing covered twice. The areas behind the percentages are the areas of those pieces | score.stet, rect.stet |
+| An edge's error has the right sign | It's the distance from the doorway's edge, and is positive if it lies outside. Something is tinted as imagined just when an edge is too wide, and as lost just when one is too tight | score.stet, rect.stet |
+| An edge is counted with the right kind | It's called cutting just when the doorway's edge cut something's solid part, and clear just when it touched nothing. A cutting edge has a thing to name, and names only what it cut | score.stet, stop.stet |
+| The two kinds are compared fairly | Every edge is counted once, and each kind gets eight in a ride. An average is its edges' total over their number, to the nearest centimeter, with halves rounded away from zero | comparison.stet, logbook.stet |
+| The logbook agrees with the reveal | An entry has its ride's areas and each kind's total. Its averages are the chart's, and those over several rides count eight edges of a kind for each | logbook.stet |
 | A ride is logged once | An entry is added only if its ride isn't there, and no other entry changes | logbook.stet |
 
 Views are found by trying them at random until one passes the check for both kinds of edge and room to err. So that rule is checked for every view, and the proof is that no view gets past the check. That the search ends is only tested.
 
-These are only tested:
-- That the page draws what the rules hold: the view in the doorway, the same things in the same places in both parts, the frame and the tints.
-- Every percentage, average, bar and sentence of the reveal and the logbook, against figures worked out by hand.
+The proofs stop at the rules' numbers. Cutting and clear are defined by each thing's box and solid part, and no proof says what's drawn or written.
+
+### Tested by what's on the screen
+The tests in site/src/sight read the pixels of Chromium's screenshots. They hold the whole room to the rules, and each other picture to the whole room.
+
+| Picture | What has to be seen | Tried on |
+|-|-|-|
+| The whole room | The wall is bare outside the things' boxes. No patch of wall 2 cm square shows in a solid part. Each drawing comes within 4 cm of every side of its box | Eight kitchens, which have every kind of thing and every color of wall |
+| The doorway | All of the view that's scored, and no more | One ride, on a desktop, with reduced motion, and on a phone both ways up |
+| The frame | Its line is where the rules put it, and the room is bright inside it and dim outside | One ride, on a desktop and on a phone both ways up |
+| A phone's close-up | All that's in the frame, and no more | One ride, with frames that cover each room |
+| The reveal | The same kitchen, pink where it was imagined and blue where it was lost | One ride, on a desktop and a phone |
+| The key and the chart | The key has the picture's tints and stripes, the outlines and labels are on their edges, and each bar has its error's length, side and color | One ride, on a desktop |
+
+Pictures are compared by the mean colors of patches that are 3 to 10 cm across, so a finer detail could differ unnoticed. If you change a tint or an overlay's opacity on purpose, change its constant in those tests too.
+
+### Tested in other ways
+- Every percentage and sentence of the reveal and the logbook, and that the page puts each number in its place, against figures worked out by hand.
+- That the small pictures on the reveal's tabs have the large one's things and tints. That reads their markup, and not their pixels.
+- Which things are named as imagined or lost.
+- That even the wildest frames make an entry within the logbook's limits. Those limits are also checked at run time, as an entry is made or read.
 - That kitchens are furnished sensibly, how long the doors stay open, and the mouse, touch and keys.
 
-That each drawing fills the part that the rules call solid was only checked by eye. A drawing is clipped to its box, so it can't stray onto a clear edge. No test listens to the bell.
+No test says that a kettle looks like a kettle, or listens to the bell.
 
 Eight edges of each kind make a demonstration, and not a study. The two kinds are matched for side and start, but not for what's near them.
 
@@ -47,6 +69,7 @@ Eight edges of each kind make a demonstration, and not a study. The two kinds ar
 | rules/ | Kitchens, views, rides and scores, with no vars or views |
 | art/ | The SVG drawings |
 | screens/ | The glimpses, the framing and the reveal |
+| sight/ | The tests that read screenshots, and the small Node program that decodes those for them |
 | session.stet, elevator.stet, chime.stet | The page's state, the doors' timing and the bell |
 
 It uses Stet's look, tabs, dialog and data table. It leaves three parts that might have fit the frame. extra/zoomable's cropper moves a picture under a frame of fixed shape, where here each edge has to move alone. widgets/range_slider can't lie on the picture as its edges. extra/gestures is for panning and zooming, and holds back the first few pixels of a drag.
