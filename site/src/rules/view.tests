@@ -27,6 +27,15 @@ test "an edge through a mug, or between a table's legs, is neither kind" {
   expect kinds_of(:bottom, Thing { kind: :table, left: 120, top: 190 }) == []
 }
 
+test "an edge along a curtain doesn't cut the window that's behind it" {
+  // The window's last 12 cm are in the doorway, and the curtain hangs over all of them.
+  things = [
+    Thing { kind: :window, left: 36, top: 80 },
+    Thing { kind: :curtain, left: 100, top: 72 },
+  ]
+  expect not has_kind(doorway, :left, :cutting, things)
+}
+
 test "an edge that reaches the skirting board isn't on bare wall" {
   expect has_kind(Rect { ..doorway, bottom: 285 }, :left, :clear, [])
   expect not has_kind(Rect { ..doorway, bottom: 286 }, :left, :clear, [])
