@@ -26,6 +26,15 @@ test "things overlap only where a chair is tucked in or a curtain hangs" (seed: 
   }
 }
 
+// The claims say that a cutting edge runs through a solid part. This is why the player sees it cut.
+test "nothing stands in front of a solid part" (seed: u32) {
+  things = kitchen_for(seed)
+  for i, back in things {
+    hiding = things[i + 1..].filter(front => front.box().overlaps(back.solid()))
+    expect (back.kind, hiding) == (back.kind, [])
+  }
+}
+
 test "a seed always gives the same kitchen, and the next seed gives another" (seed: u16) {
   expect kitchen_for(seed) == kitchen_for(seed)
   expect kitchen_for(seed) != kitchen_for(u32(seed) + 1)
