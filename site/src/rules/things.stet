@@ -68,15 +68,19 @@ pub data Thing {
 // Nothing of the thing is drawn outside this.
 pub fn Thing.box(self) -> Rect { Rect.sized(@left, @top, @kind.width, @kind.height) }
 
-// The rim leaves room for rounded corners, and for a worktop that overhangs.
-const rim = 3
+// The rim leaves room for rounded corners, and for a worktop that overhangs. A window's rim is the
+// part that its curtains hang over.
+fn Kind.rim(self) -> Int {
+  if self == :window { 12 } else { 3 }
+}
 
-// No wall shows inside this. It's empty if the thing has no solid part.
+// No wall shows inside this, and nothing stands in front of it. It's empty if the thing has no
+// solid part.
 pub fn Thing.solid(self) -> Rect {
   Rect {
-    left: @left + rim,
+    left: @left + @kind.rim(),
     top: @top + 1,
-    right: @left + @kind.width - rim,
+    right: @left + @kind.width - @kind.rim(),
     bottom: @top + @kind.solid_to,
   }
 }
