@@ -25,6 +25,14 @@ test "a whole ride can be taken with the keyboard alone" {
   expect tab.is_visible("Part three · The reveal") and tab.is_focused(css("h1"))
 }
 
+test "a reload asks before it throws away three answers" {
+  tab = open_ride(1)
+  reach_framing(tab)
+  for _ in 0..3 { keep_frame(tab) }
+  tab.reload()
+  expect tab.browser_messages() == ["Leave site?"]
+}
+
 test "random presses break none of the three parts" {
   set_time_limit(120s)
   tab = open_ride(4)
