@@ -33,6 +33,22 @@ test "a reload asks before it throws away three answers" {
   expect tab.browser_messages() == ["Leave site?"]
 }
 
+// Four presses call the floors, the fifth starts the framing, the ninth brings the reveal and logs
+// the ride, and the tenth goes back to the lobby.
+test "the page asks before it's left just while a ride is under way" {
+  set_time_limit(120s)
+  presses = each(0..=10)
+  tab = open_ride(1)
+  for _ in 0..presses {
+    wait(6s)
+    tab.click(css(".call"))
+  }
+
+  wait(1s)
+  if presses % 2 == 0 { tab.reload() } else { tab.visit("/?ride=2") }
+  expect tab.browser_messages().size == if 1 <= presses <= 8 { 1 } else { 0 }
+}
+
 test "random presses break none of the three parts" {
   set_time_limit(120s)
   tab = open_ride(4)
