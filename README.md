@@ -16,7 +16,7 @@ It's written in Stet, whose pages are experimental. It has only been tried in Ch
 - Drag an edge, or Tab to it and use the arrow keys, with Shift for long steps. Escape undoes a drag that's under way.
 - Lengths are centimeters on the kitchen's wall. "Imagined" and "lost" are shares of the area that was shown. Whether you lean wide or tight is judged by your edges, since areas favor wide frames.
 - A link such as `?ride=1234` gives a friend the same kitchens, for as long as the generator isn't changed.
-- Finished rides go in a logbook in your browser, where only the first try at each counts. A reload abandons a ride that's under way.
+- Finished rides go in a logbook in your browser, where only the first finished try at each counts. A ride that's under way isn't saved, so the browser asks before it reloads or leaves the page.
 
 ## The rules that it keeps
 These are proved of the code in site/src/rules, for every call that returns.

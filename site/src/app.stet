@@ -1,7 +1,16 @@
+import router
+import ./elevator
 import ./screens/framing { Framing }
 import ./screens/glimpses { Glimpses }
 import ./screens/results { Reveal }
 import ./session
+
+// A ride isn't saved until it's finished.
+task guard_ride {
+  run while not elevator.is_in_lobby and session.current.phase != :finished
+
+  await router.ask_before_leaving("Leave, and lose this ride?")
+}
 
 view Page() {
   live floor = session.current.answers.size + 1
