@@ -98,6 +98,19 @@ test "Escape puts a dragged edge back" {
   expect frame_of(tab) == was
 }
 
+// A context menu can swallow the button's release. The browser then only says that the edge has
+// lost the pointer.
+test "an edge doesn't stick to a mouse whose release was never heard" {
+  set_time_limit(120s)
+  tab = framing_tab()
+  was = frame_of(tab)
+  (x, y) = press_edge(tab, :left)
+  tab.point_at(room_picture, x + 10.0, y)
+  tab.fire_event("Left edge", "lostpointercapture")
+  tab.point_at(room_picture, x + 50.0, y)
+  expect frame_of(tab) == Rect { ..was, left: was.left + 10 }
+}
+
 test "a second finger doesn't take over a drag, and a canceled touch puts the edge back" {
   set_time_limit(120s)
   tab = framing_tab()
