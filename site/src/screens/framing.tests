@@ -111,6 +111,29 @@ test "an edge doesn't stick to a mouse whose release was never heard" {
   expect frame_of(tab) == Rect { ..was, left: was.left + 10 }
 }
 
+table Ending | event: Str           | keeps_move: Bool {
+  released   | "pointerup"          | true
+  unheard    | "lostpointercapture" | true
+  canceled   | "pointercancel"      | false
+}
+
+test "however a drag ends, its edge stays put afterward, and the next edge can be picked up" {
+  set_time_limit(120s)
+  ending = each(Ending.all)
+  tab = framing_tab()
+  for side in Side.all {
+    was = frame_of(tab)
+    (x, y) = press_edge(tab, side)
+    tab.point_at(room_picture, x + 6.0, y + 6.0)
+    moved = was.with_edge(side, was.edge(side) + 6)
+    expect frame_of(tab) == moved
+    tab.fire_event("{side.title} edge", ending.event)
+    tab.point_at(room_picture, x + 20.0, y + 20.0)
+    expect frame_of(tab) == if ending.keeps_move { moved } else { was }
+    tab.pointer_up()
+  }
+}
+
 test "a second finger doesn't take over a drag, and a canceled touch puts the edge back" {
   set_time_limit(120s)
   tab = framing_tab()
