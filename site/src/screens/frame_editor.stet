@@ -36,6 +36,11 @@ pub view FrameEditor(frame: Frame, label: Str, children: view(), on.move: Move) 
 
   fn is_holding(event: PointerEvent) -> Bool { @drag?.pointer == event.id }
 
+  // A release that a context menu swallows is only heard as a lost capture.
+  fn let_go(event: PointerEvent) {
+    if is_holding(event) { @drag = none }
+  }
+
   fn put_back() {
     held = @drag.take() else return
     on.move(Move { side: held.side, at: held.edge_from })
@@ -52,7 +57,8 @@ pub view FrameEditor(frame: Frame, label: Str, children: view(), on.move: Move) 
   <div
     class="editor"
     on.pointermove={follow(event)}
-    on.pointerup={if is_holding(event) { @drag = none }}
+    on.pointerup={let_go(event)}
+    on.lostpointercapture={let_go(event)}
     on.pointercancel={if is_holding(event) { put_back() }}
     on.keydown.escape={put_back()}
   >
