@@ -28,3 +28,7 @@ test "the verdict leans once the mean is 2 cm from the truth" {
   expect verdict(group_of([9, each(-7, -9, -11)]))
     .starts_with("Your wide edges and your tight ones")
 }
+
+test "a player with no tight edge isn't told that her tight edges cancel her wide ones" {
+  expect not verdict(group_of([20] + List.filled(15, 0))).contains("cancel out")
+}
