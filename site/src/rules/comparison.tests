@@ -32,3 +32,17 @@ test "the verdict leans once the mean is 2 cm from the truth" {
 test "a player with no tight edge isn't told that her tight edges cancel her wide ones" {
   expect not verdict(group_of([20] + List.filled(15, 0))).contains("cancel out")
 }
+
+// Errors this small fall on both sides of each of the verdict's limits.
+type Slip = Int where -4 <= it <= 4
+
+test "all that the verdict says is true of the edges" (first: Slip, others: List<Slip>) {
+  errors = ([first] + others).map(error => Int(error))
+  said = verdict(group_of(errors))
+  if said.contains("wide") { expect errors.any(error => error > 0) }
+  if said.contains("tight") { expect errors.any(error => error < 0) }
+  if said.contains("outward") { expect errors.sum() >= errors.size }
+  if said.contains("inward") { expect errors.sum() <= -errors.size }
+  if said.contains("cancel out") { expect errors.sum().abs() < 2 * errors.size }
+  expect said.contains("exactly") == errors.all(error => error == 0)
+}
