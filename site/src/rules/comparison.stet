@@ -99,8 +99,10 @@ pub fn verdict(edges: Group) -> Text {
     "Your edges were {mean} cm too wide on average, so your memory pushed them outward. People often remember more than they were shown. The mind seems to carry a scene on past its edges, and later takes its own work for something seen."
   } else if -mean >= least_lean {
     "Your edges were {-mean} cm too tight on average, so your memory drew them inward. People often do the opposite, but a busy view can shrink in memory to the things that caught the eye."
-  } else {
+  } else if edges.edges.any(it => it.overshoot > 0) and edges.edges.any(it => it.overshoot < 0) {
     "Your wide edges and your tight ones about cancel out. People often remember more than they were shown, but on this ride you didn’t lean either way."
+  } else {
+    "Your edges were less than {least_lean} cm off on average, which is too little to call a lean. That’s a remarkable memory."
   }
 }
 
