@@ -78,6 +78,15 @@ test "a glimpse that's interrupted halfway keeps its other half" {
   expect 9 <= tenths_open(tab) <= 13
 }
 
+test "the elevator is larger on an upright tablet than on a phone" {
+  set_time_limit(120s)
+  tab = open_ride(1)
+  tab.resize(390, 740)
+  on_phone = tab.bounding_box(css("#cabin")).width
+  tab.resize(768, 1024)
+  expect tab.bounding_box(css("#cabin")).width > on_phone
+}
+
 test "a link with no such ride still gets a ride" {
   tab = open_tab("/?ride={each("0", "1000000", "soup", "")}")
   tab.click("Bell")
