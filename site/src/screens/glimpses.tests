@@ -87,6 +87,27 @@ test "the elevator is larger on an upright tablet than on a phone" {
   expect tab.bounding_box(css("#cabin")).width > on_phone
 }
 
+// These lie on both sides of each size at which the layout changes.
+const window_widths = [320, 390, 568, 760, 761, 820, 900, 1024, 1280]
+const window_heights = [320, 390, 520, 521, 600, 740, 1024]
+
+test "in any window, the elevator is at least half as wide as the window's shorter side, and fits" {
+  set_time_limit(120s)
+  tab = open_ride(1)
+  var misfits = List<(Int, Int)>()
+  for width in window_widths {
+    for height in window_heights {
+      tab.resize(width, height)
+      cabin = tab.bounding_box(css("#cabin"))
+      is_large = 2.0 * cabin.width >= F64(min(width, height))
+      fits = cabin.height <= F64(height) and not tab.overflows_horizontally(css("html"))
+      if not (is_large and fits) { misfits.push((width, height)) }
+    }
+  }
+
+  expect misfits == []
+}
+
 test "a link with no such ride still gets a ride" {
   tab = open_tab("/?ride={each("0", "1000000", "soup", "")}")
   tab.click("Bell")
