@@ -3,7 +3,7 @@
   grid-template:
     "words shaft" 5fr
     "controls shaft" 3fr
-    / minmax(17rem, 25rem) minmax(0, min(46rem, 100dvh - 5rem));
+    / clamp(17rem, 32vw, 25rem) minmax(0, min(46rem, 100dvh - 5rem));
   column-gap: clamp(2rem, 5vw, 5rem);
   row-gap: 1.75rem;
   place-content: center;
@@ -40,7 +40,7 @@ h1 em { color: var(--brass); }
 
 @media (max-height: 520px) and (orientation: landscape) {
   .glimpses {
-    grid-template: "words shaft" auto "controls shaft" auto / minmax(0, 24rem) minmax(0, calc(100dvh - 1.5rem));
+    grid-template: "words shaft" auto "controls shaft" auto / minmax(0, min(24rem, 44vw)) minmax(0, calc(100dvh - 1.5rem));
     gap: 0.75rem 1.5rem;
     align-content: center;
     padding: 0.75rem 1rem;
@@ -49,5 +49,6 @@ h1 em { color: var(--brass); }
 
   header { gap: 0.4rem; min-height: 0; }
   h1 { font-size: 1.8rem; }
+  .settings { justify-content: start; }
   .controls { gap: 0.6rem; justify-content: start; justify-items: start; }
 }
