@@ -46,6 +46,14 @@ test "the logbook is only cleared once that's confirmed" {
   expect not tab.is_visible("Your logbook") and tab.stored(:local, "logbook") == `{"entries":[]}`
 }
 
+test "the focus stays where the logbook was, once it's cleared" {
+  set_time_limit(120s)
+  tab = tab_with_logbook(earlier_ride)
+  tab.press_in("Clear the logbook", "enter")
+  tab.press_in("Clear it", "enter")
+  expect not tab.is_visible("Your logbook") and tab.is_focused(css(".history"))
+}
+
 test "a damaged logbook doesn't spoil the reveal" {
   tab = tab_with_logbook(each("[1,", earlier_ride.replace("80000", "0")))
   expect tab.has_text(css("h1"), "added 23%") and tab.has_text(css(".history"), "start a logbook")
