@@ -1,4 +1,4 @@
-.history { display: grid; grid-template-columns: minmax(0, 1fr); gap: 1.5rem; }
+.history { display: grid; grid-template-columns: minmax(0, 1fr); gap: 1.5rem; outline: none; }
 .history > .note { justify-self: center; text-align: center; }
 
 .rides { display: grid; grid-template-columns: minmax(0, 1fr); gap: 0.8rem; }

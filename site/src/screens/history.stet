@@ -24,7 +24,7 @@ fn row_for(position: Int, entry: Entry) -> Row {
 }
 
 pub view History() {
-  <section class="history">
+  <section class="history" tabindex="-1">
     if session.is_repeat {
       <p class="note">
         "You’ve taken this ride before, so only your first try is in your logbook."
