@@ -19,7 +19,7 @@ It's written in Stet, whose pages are experimental. It has only been tried in Ch
 - Finished rides go in a logbook in your browser, where only the first finished try at each counts. A ride that's under way isn't saved, so the browser asks before it reloads or leaves the page.
 
 ## The rules that it keeps
-These are proved of the code in site/src/rules, for every call that returns.
+These are proved for every call that returns. All but the last are about the code in site/src/rules.
 
 | Rule | What's proved | Where |
 |-|-|-|
@@ -33,6 +33,7 @@ These are proved of the code in site/src/rules, for every call that returns.
 | The two kinds are compared fairly | Every edge is counted once, and each kind gets eight in a ride. An average is its edges' total over their number, to the nearest centimeter, with halves rounded away from zero | comparison.stet, logbook.stet |
 | The logbook agrees with the reveal | An entry has its ride's areas and each kind's total. Its averages are the chart's, and those over several rides count eight edges of a kind for each | logbook.stet |
 | A ride is logged once | An entry is added only if its ride isn't there, and no other entry changes | logbook.stet |
+| The logbook is only cleared after a yes | It's cleared only once the dialog has been accepted, and the only other step that writes to it is keeping a frame. That this step just adds the ride's entry is only tested. Stet's proofs about pages are experimental | app.stet |
 
 Views are found by trying them at random until one passes the check for both kinds of edge and room to err. So that rule is checked for every view, and the proof is that no view gets past the check. That the search ends is only tested.
 

@@ -1,9 +1,14 @@
 import router
+import widgets/dialog
 import ./elevator
 import ./screens/framing { Framing }
 import ./screens/glimpses { Glimpses }
 import ./screens/results { Reveal }
 import ./session
+
+// The logbook is only cleared after a yes, and nothing else but finishing a ride writes to it.
+claim before session.clear_logbook() { dialog.confirm returned true }
+claim never uses Storage.set except [session.clear_logbook, session.keep_frame]
 
 // A ride isn't saved until it's finished.
 task guard_ride {

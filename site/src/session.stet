@@ -50,7 +50,11 @@ pub action ask_to_clear_logbook() {
     decline: "Keep it",
     is_destructive: true,
   ) {
-    @saved.set(Logbook {})
-    @is_repeat = false
+    clear_logbook()
   }
+}
+
+pub fn clear_logbook() {
+  @saved.set(Logbook {})
+  @is_repeat = false
 }
