@@ -11,6 +11,13 @@ Without `--scripts`, the tests that read screenshots can't run, and the verdict 
 
 It's written in Stet, whose pages are experimental. It has only been tried in Chromium.
 
+## Questions for the owner
+The spec leaves these open.
+- **Should a ride outlast a reload?** Today the browser asks first, where it's able to, and then the ride starts over. Someone who does that to a linked ride sees its kitchens twice, and is still logged as a first try. A reload of the reveal keeps only the logbook's totals. Saving the ride would mend both, but would allow any delay between the glimpse and the test.
+- **Does "room to err" call for bare wall on both sides of a clear edge?** Today it means that the frame can go 40 cm either way. A clear edge only keeps 5 cm from everything, and 65% of them pass within 10 cm of something that could anchor them. Under 2% keep 20 cm away, so more room would need emptier kitchens.
+- **How much has to be cut?** Today an edge is cutting if it runs through something for 4 cm, so that a shelf counts. 24% of cutting edges run through less than 10 cm of solid parts, and in 5% of views under 100 cm² of the table, shelf or curtain that's cut is in the doorway.
+- **Should the doors' time go with a link and a logbook entry?** Today it goes with neither, so a friend may get a longer look, and the logbook averages rides of 1, 2 and 4 seconds together.
+
 ## Using it
 - Choose how long the doors stay open, and call each floor when you're ready. A glimpse waits while the tab is hidden.
 - Drag an edge, or Tab to it and use the arrow keys, with Shift for long steps. Escape undoes a drag that's under way.
@@ -35,9 +42,9 @@ These are proved for every call that returns. All but the last are about the cod
 | A ride is logged once | An entry is added only if its ride isn't there, and no other entry changes | logbook.stet |
 | The logbook is only cleared after a yes | It's cleared only once the dialog has been accepted, and the only other step that writes to it is keeping a frame. That this step just adds the ride's entry is only tested. Stet's proofs about pages are experimental | app.stet |
 
-Views are found by trying them at random until one passes the check for both kinds of edge and room to err. So that rule is checked for every view, and the proof is that no view gets past the check. That the search ends is only tested.
+Views are found by trying them at random until one passes the check for both kinds of edge and room to err. So that rule is checked for every view, and the proof is that no view gets past the check. That the search ends is only tested. It ended for each of the 999,999 ride numbers when they were all run by hand, but the tests try only a sample.
 
-The proofs stop at the rules' numbers. Cutting and clear are defined by each thing's box and solid part, and no proof says what's drawn or written.
+The proofs stop at the rules' numbers. Cutting and clear are defined by each thing's box and solid part, and no proof says what's drawn or written, or that a thing that's cut isn't hidden behind another.
 
 ### Tested by what's on the screen
 The tests in site/src/sight read the pixels of Chromium's screenshots. They hold the whole room to the rules, and each other picture to the whole room.
@@ -55,12 +62,15 @@ Pictures are compared by the mean colors of patches that are 3 to 10 cm across, 
 
 ### Tested in other ways
 - Every percentage and sentence of the reveal and the logbook, and that the page puts each number in its place, against figures worked out by hand.
+- That the verdict says nothing untrue of the edges, on generated errors.
+- That nothing stands in front of a solid part, so that a cut can be seen.
 - That the small pictures on the reveal's tabs have the large one's things and tints. That reads their markup, and not their pixels.
 - Which things are named as imagined or lost.
 - That even the wildest frames make an entry within the logbook's limits. Those limits are also checked at run time, as an entry is made or read.
-- That kitchens are furnished sensibly, how long the doors stay open, and the mouse, touch and keys.
+- That kitchens are furnished sensibly, how long the doors stay open, the elevator's size in 63 windows, and the mouse, touch and keys.
+- That the page asks before it's left just while a ride is under way.
 
-No test says that a kettle looks like a kettle, or listens to the bell.
+No test says that a kettle looks like a kettle, listens to the bell, or has the browser refuse to copy a link.
 
 Eight edges of each kind make a demonstration, and not a study. The two kinds are matched for side and start, but not for what's near them.
 
