@@ -6,7 +6,7 @@ import ./screens/glimpses { Glimpses }
 import ./screens/results { Reveal }
 import ./session
 
-// The logbook is only cleared after a yes, and nothing else but finishing a ride writes to it.
+// The logbook is only cleared after a yes, and nothing else but keeping a frame writes to it.
 claim before session.clear_logbook() { dialog.confirm returned true }
 claim never uses Storage.set except [session.clear_logbook, session.keep_frame]
 

@@ -30,7 +30,8 @@ test "the verdict leans once the mean is 2 cm from the truth" {
 }
 
 test "a player with no tight edge isn't told that her tight edges cancel her wide ones" {
-  expect not verdict(group_of([20] + List.filled(15, 0))).contains("cancel out")
+  said = verdict(group_of([20] + List.filled(15, 0)))
+  expect said.starts_with("Your edges were less than 2 cm off") and not said.contains("cancel out")
 }
 
 // Errors this small fall on both sides of each of the verdict's limits.
@@ -44,5 +45,6 @@ test "all that the verdict says is true of the edges" (first: Slip, others: List
   if said.contains("outward") { expect errors.sum() >= errors.size }
   if said.contains("inward") { expect errors.sum() <= -errors.size }
   if said.contains("cancel out") { expect errors.sum().abs() < 2 * errors.size }
+  if said.contains("cm off") { expect errors.sum(error => error.abs()) < 2 * errors.size }
   expect said.contains("exactly") == errors.all(error => error == 0)
 }
