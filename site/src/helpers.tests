@@ -1,15 +1,31 @@
 // Steps that the page's tests share.
+import json
 import test_tabs { BrowserTab, css, open_blank_tab, wait }
+import ./rules/logbook { Entry, Logbook }
 import ./rules/rect { Rect, Side }
 import ./rules/ride { Ride }
 
 // The bell is turned off, since sound would move every test from the simulated browser to Chromium.
-pub fn open_ride(number: Int) -> BrowserTab {
-  tab = open_blank_tab()
-  tab.visit("/?ride={number}")
+pub fn follow_link(tab: BrowserTab, link: Str) {
+  tab.visit(link)
   tab.set_frame_rate(10)
   tab.click("Bell")
+}
+
+pub fn reload(tab: BrowserTab) {
+  tab.reload()
+  tab.click("Bell")
+}
+
+pub fn open_ride(number: Int) -> BrowserTab {
+  tab = open_blank_tab()
+  follow_link(tab, "/?ride={number}")
   tab
+}
+
+// The entries that the browser has saved.
+pub fn logged(tab: BrowserTab) -> List<Entry> {
+  json.decode<Logbook>(tab.stored(:local, "logbook") else return []).entries
 }
 
 pub fn glimpse_next(tab: BrowserTab) {
@@ -95,6 +111,8 @@ fn set_frame(tab: BrowserTab, wanted: Rect) {
 
 // How far outside the truth the left, top, right and bottom edges are put, on each floor.
 pub const mixed_errors = [[32, 10, 5, -6], [-8, 0, 20, 14], [12, 9, -40, 3], [25, -4, 18, 2]]
+
+pub fn every_edge(error: Int) -> [[Int; 4]; 4] { [[error; 4]; 4] }
 
 // Plays a ride from the lobby to the reveal.
 pub fn play_ride(tab: BrowserTab, number: Int, errors: [[Int; 4]]) {
