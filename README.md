@@ -13,7 +13,6 @@ It's written in Stet, whose pages are experimental. It has only been tried in Ch
 
 ## Questions for the owner
 The spec leaves these open.
-- **Should a ride outlast a reload?** Today the browser asks first, where it's able to, and then the ride starts over. Someone who does that to a linked ride sees its kitchens twice, and is still logged as a first try. A reload of the reveal keeps only the logbook's totals. Saving the ride would mend both, but would allow any delay between the glimpse and the test.
 - **Does "room to err" call for bare wall on both sides of a clear edge?** Today it means that the frame can go 40 cm either way. A clear edge only keeps 5 cm from everything, and 65% of them pass within 10 cm of something that could anchor them. Under 2% keep 20 cm away, so more room would need emptier kitchens.
 - **How much has to be cut?** Today an edge is cutting if it runs through something for 4 cm, so that a shelf counts. 24% of cutting edges run through less than 10 cm of solid parts, and in 5% of views under 100 cm² of the table, shelf or curtain that's cut is in the doorway.
 - **Should the doors' time go with a link and a logbook entry?** Today it goes with neither, so a friend may get a longer look, and the logbook averages rides of 1, 2 and 4 seconds together.
@@ -23,7 +22,14 @@ The spec leaves these open.
 - Drag an edge, or Tab to it and use the arrow keys, with Shift for long steps. Escape undoes a drag that's under way.
 - Lengths are centimeters on the kitchen's wall. "Imagined" and "lost" are shares of the area that was shown. Whether you lean wide or tight is judged by your edges, since areas favor wide frames.
 - A link such as `?ride=1234` gives a friend the same kitchens, for as long as the generator isn't changed.
-- Finished rides go in a logbook in your browser, where only the first finished try at each counts. A ride that's under way isn't saved, so the browser asks before it reloads or leaves the page.
+- Finished rides go in a logbook in your browser. A ride that's under way isn't saved, so the browser asks before it reloads or leaves the page, and the ride then starts over.
+
+### Second looks
+- A ride is seen once the doors begin to open on its first kitchen, or if it's in the logbook. Visiting the lobby doesn't count.
+- Only the try in which this browser first saw a ride is logged. That holds across reloads, closed tabs and two tabs at once, whichever finishes first.
+- A later try is played and revealed in full. The lobby warns that it won't be logged, and the reveal says that it wasn't.
+- Clearing the logbook forgets what was seen. A try that's under way in another tab stays the first or later one that it was, and its ride is still logged at most once.
+- **The page can't know what was seen where it couldn't save, or in another browser.** With storage full or blocked, a ride still plays to its reveal. Browsers also have no lock on this storage, so if two tabs open their doors within a few milliseconds, both may count as first, and the one that finishes sooner is logged.
 
 ## The rules that it keeps
 These are proved for every call that returns. All but the last are about the code in site/src/rules.

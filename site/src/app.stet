@@ -4,11 +4,16 @@ import ./elevator
 import ./screens/framing { Framing }
 import ./screens/glimpses { Glimpses }
 import ./screens/results { Reveal }
+import ./seen
 import ./session
 
 // The logbook is only cleared after a yes, and nothing else but keeping a frame writes to it.
+// `seen.add` has a slot of its own.
 claim before session.clear_logbook() { dialog.confirm returned true }
-claim never uses Storage.set except [session.clear_logbook, session.keep_frame]
+claim never uses Storage.set except [session.clear_logbook, session.keep_frame, seen.add]
+
+// What was seen is only forgotten along with the logbook.
+claim never uses seen.forget_all except [session.clear_logbook]
 
 // A ride isn't saved until it's finished.
 task guard_ride {

@@ -51,6 +51,7 @@ pub action visit_next_floor() {
   from = @needle
   await glide(travel_time, part => @needle = from + ease(part))
   chime.ring()
+  session.start_glimpse()
   @showing = stop
   await glide(slide_time, part => @opening = ease(part))
   await glide(@look.time, _ => {})

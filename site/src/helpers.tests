@@ -23,6 +23,10 @@ pub fn open_ride(number: Int) -> BrowserTab {
   tab
 }
 
+// As the first version of the page saved it.
+pub const old_logbook =
+  `{"entries":[{"ride":77,"shown":80000,"imagined":4000,"lost":12000,"cutting":-24,"clear":-80}]}`
+
 // The entries that the browser has saved.
 pub fn logged(tab: BrowserTab) -> List<Entry> {
   json.decode<Logbook>(tab.stored(:local, "logbook") else return []).entries

@@ -6,13 +6,16 @@ import ./rules/game { Game }
 import ./rules/logbook { Logbook }
 import ./rules/rect { Side }
 import ./rules/ride { Ride, RideNumber }
+import ./seen
 
 pub var current = Game(Ride(linked_number() else random_number()))
 
 live saved = storage.slot("logbook", Logbook {})
 pub live entries = @saved.value.entries
 
-// Whether the ride that was just finished was in the logbook already.
+pub live is_ride_seen = seen.has(@current.ride.number, @saved.value)
+
+// Whether the ride that was just finished was kept out of the logbook.
 pub var is_repeat = false
 
 // A link such as ?ride=1234 gives a friend the same kitchens.
@@ -27,6 +30,16 @@ pub fn start_new_ride() {
   if router.query("ride") is not none { router.replace("/") }
 }
 
+// Call this as the doors begin to open.
+pub fn start_glimpse() {
+  if @current.attempt != :not_begun { return }
+
+  // A tab that was frozen hasn't heard what the others saved.
+  @saved.read_again()
+  is_first_sight = seen.add(@current.ride.number, @saved.value)
+  @current.begin(is_first_sight)
+}
+
 pub fn finish_glimpse() { @current.finish_glimpse() }
 pub fn start_framing() { @current.start_framing() }
 pub fn move_edge(side: Side, at: Int) { @current.move_edge(side, at) }
@@ -35,8 +48,8 @@ pub fn keep_frame() {
   if @current.phase != :framing { return }
   @current.keep_frame()
   if @current.phase == :finished {
-    entry = logbook.entry_for(@current)
-    @is_repeat = not @saved.change(it => it.record(entry))
+    played = @current
+    @is_repeat = not @saved.change(it => it.record(played))
   }
 }
 
@@ -56,5 +69,6 @@ pub action ask_to_clear_logbook() {
 
 pub fn clear_logbook() {
   @saved.set(Logbook {})
+  seen.forget_all()
   @is_repeat = false
 }

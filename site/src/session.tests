@@ -1,6 +1,9 @@
 // Which tries go in the logbook.
-import test_tabs { BrowserTab, css, wait }
-import ./helpers { every_edge, follow_link, glimpse_next, logged, open_ride, play_ride, reload }
+import random
+import test_tabs { BrowserTab, css, open_blank_tab, role, wait }
+import ./helpers {
+  every_edge, follow_link, glimpse_next, logged, old_logbook, open_ride, play_ride, reload,
+}
 
 with test_tabs
 
@@ -16,6 +19,111 @@ test "a ride that's reloaded after its first floor is revealed in full, and isn'
   expect tab.texts(css("h1")) == ["Your memory added 29% to what the doors showed, and lost 0%."]
   expect logged(tab) == []
   expect was_warned and tab.is_visible(reveal_note)
+}
+
+test "a reload in the lobby isn't a look" {
+  tab = open_ride(1)
+  reload(tab)
+  expect not tab.is_visible(lobby_warning)
+  finish(tab, 1)
+  expect marks_logged(tab) == [1] and not tab.is_visible(reveal_note)
+}
+
+test "the tab that first showed a ride logs it, even if another finishes sooner" {
+  (first, second) = (open_ride(1), open_ride(1))
+  glimpse_next(first)
+  finish(second, 2)
+  expect logged(second) == [] and second.is_visible(reveal_note)
+  finish(first, 1)
+  expect marks_logged(first) == [1] and not first.is_visible(reveal_note)
+}
+
+test "a ride in an old logbook has been seen, and its entry is left alone" {
+  tab = open_ride(77)
+  tab.store(:local, "logbook", old_logbook)
+  expect tab.is_visible(lobby_warning)
+  finish(tab, 1)
+  expect tab.is_visible(reveal_note) and tab.stored(:local, "logbook") == old_logbook
+}
+
+test "a tab that didn't hear of another's look still doesn't log its own" {
+  tab = open_ride(1)
+  tab.store(:local, "seen", `{"rides":[1]}`, is_heard: false)
+  finish(tab, 1)
+  expect logged(tab) == [] and tab.is_visible(reveal_note)
+}
+
+test "a tab that didn't hear that the logbook was cleared still logs a ride that was in it" {
+  tab = open_ride(77)
+  tab.store(:local, "logbook", old_logbook)
+  tab.store(:local, "logbook", `{"entries":[]}`, is_heard: false)
+  finish(tab, 1)
+  expect marks_logged(tab) == [1]
+}
+
+test "the new ride that follows a second look is logged" {
+  tab = open_ride(1)
+  glimpse_next(tab)
+  reload(tab)
+  finish(tab, 1)
+  tab.click("Ride again, with new kitchens")
+  expect not tab.is_visible(lobby_warning)
+  finish(tab, 2)
+  expect marks_logged(tab) == [2] and not tab.is_visible(reveal_note)
+}
+
+test "clearing the logbook forgets what was seen, and keeping it doesn't" {
+  set_time_limit(120s)
+  tab = open_ride(9)
+  glimpse_next(tab)
+  for number in [1, 2] {
+    follow_link(tab, "/?ride={number}")
+    finish(tab, 0)
+  }
+
+  lobbies = [open_ride(9), open_ride(1)]
+  for (answer, is_warned) in [("Keep it", true), ("Clear it", false)] {
+    tab.click("Clear the logbook")
+    tab.click(answer)
+    for lobby in lobbies {
+      reload(lobby)
+      expect lobby.is_visible(lobby_warning) == is_warned
+    }
+  }
+
+  for lobby in lobbies { finish(lobby, 0) }
+  expect logged(lobbies[1]).map(entry => entry.ride) == [9, 1]
+}
+
+test "a ride that's forgotten while it's under way is still logged only once" {
+  (first, second) = (open_ride(1), open_ride(1))
+  glimpse_next(first)
+  second.store(:local, "seen", none)
+  finish(second, 2)
+  finish(first, 1)
+  expect marks_logged(first) == [2] and first.is_visible(reveal_note)
+}
+
+test "with storage full, no notice disturbs the glimpses, and one comes with the reveal" {
+  (full, roomy) = (open_ride(1), open_blank_tab(browser: "another"))
+  full.set_storage_full(true)
+  follow_link(roomy, "/?ride=1")
+  for tab in [full, roomy] { glimpse_next(tab) }
+  expect full.screen() == roomy.screen()
+  finish(full, 1)
+  expect not full.is_visible(reveal_note)
+  expect full.has_text(role(:alert), "couldn't be saved")
+}
+
+test "damaged sightings don't harm the logbook" {
+  tab = open_ride(77)
+  tab.store(:local, "logbook", old_logbook)
+  tab.store(:local, "seen", each("[1,", `{"rides":[0]}`))
+  expect tab.is_visible(lobby_warning)
+  follow_link(tab, "/?ride=1")
+  glimpse_next(tab)
+  reload(tab)
+  expect tab.is_visible(lobby_warning) and tab.stored(:local, "logbook") == old_logbook
 }
 
 // Plays on to the reveal from the lobby or any floor. It moves one edge `mark` cm outward, and the
@@ -42,19 +150,18 @@ type Move =
   | close_and_reopen
   | see_another_ride
 
-type Tab = one | other
-type Moves = List<(Tab, Move)> where it.size <= 8
-
-test "whatever two tabs do, just the try that first showed a ride is logged" (moves: Moves) {
+// A run takes seconds, so this draws a few lists of moves, where a parameter would get 200.
+test "whatever two tabs do, just the try that first showed a ride is logged" {
   set_time_limit(120s)
+  var rng = random.new(each(1..=16))
+  moves = List.filled_by(6, _ => (rng.below(2), Move.all[rng.below(Move.all.size)]))
   var tabs = [open_ride(1), open_ride(1)]
 
   // Each try has a number, which is its mark.
   var tries = [1, 2]
   var first_to_show: Int? = none
   var marks = List<Int>()
-  for (which, move) in moves + [(Tab.one, Move.finish), (Tab.other, Move.finish)] {
-    at = Int(which)
+  for (at, move) in moves + [(0, Move.finish), (1, Move.finish)] {
     (tab, mark) = (tabs[at], tries[at])
     is_seen = first_to_show is not none
     expect tab.is_visible(lobby_warning) == (is_seen and tab.is_visible("Start the ride"))

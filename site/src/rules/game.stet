@@ -7,8 +7,12 @@ import ./stop { Stop }
 
 pub type Phase = glimpsing | framing | finished
 
+// Which try at its ride a game is. That's settled as the doors begin to open on the first kitchen.
+pub type Attempt = not_begun | first | later
+
 pub type Game {
   pub readonly ride: Ride,
+  pub readonly attempt: Attempt,
   pub readonly phase: Phase,
   pub readonly glimpsed: Int,
   pub readonly frame: Frame,
@@ -26,9 +30,17 @@ pub type Game {
 
 pub fn Game.new(take ride: Ride) -> Game {
   claim result.ride == ride and result.phase == :glimpsing and result.glimpsed == 0
+  claim result.attempt == :not_begun
 
   frame = ride.stops[0].first_frame()
-  Game { ride, phase: :glimpsing, glimpsed: 0, frame, answers: [] }
+  Game { ride, attempt: :not_begun, phase: :glimpsing, glimpsed: 0, frame, answers: [] }
+}
+
+pub fn Game.begin(edit self, is_first_sight: Bool) {
+  require @attempt == :not_begun
+  claim identical(self, Game { ..old self, attempt: if is_first_sight { :first } else { :later } })
+
+  @attempt = if is_first_sight { :first } else { :later }
 }
 
 pub fn Game.next_glimpse(self) -> read Stop? {
@@ -73,7 +85,7 @@ pub fn Game.move_edge(edit self, side: Side, at: Int) {
 
 // Takes the frame as this kitchen's answer, and goes on to the next.
 pub fn Game.keep_frame(edit self) {
-  claim identical(@ride, old @ride)
+  claim identical(@ride, old @ride) and @attempt == old @attempt
   claim if old @phase == :framing {
     @answers == old @answers + [old @frame.rect]
   } else {

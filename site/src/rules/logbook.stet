@@ -77,12 +77,17 @@ pub proof fn agrees_with_the_chart(played: Game, kind: EdgeKind) {
 pub data Logbook { entries: List<Entry> = [] }
 pub Logbook is Json
 
-// Only the first try at a ride counts, since its reveal gives the answers away.
-pub fn Logbook.record(edit self, entry: Entry) -> Bool {
-  claim result == not old @entries.any(earlier => earlier.ride == entry.ride)
-  claim @entries == if result { old @entries + [entry] } else { old @entries }
+pub fn Logbook.has(self, number: RideNumber) -> Bool { @entries.any(entry => entry.ride == number) }
 
-  if @entries.any(earlier => earlier.ride == entry.ride) { return false }
-  @entries.push(entry)
+// Only the try that first showed a ride counts, since a later one has had a second look.
+pub fn Logbook.record(edit self, played: Game) -> Bool {
+  require played.phase == :finished
+
+  spec is_new = every earlier in old @entries { earlier.ride != played.ride.number }
+  claim result == (played.attempt == :first and is_new)
+  claim @entries == if result { old @entries + [entry_for(played)] } else { old @entries }
+
+  if played.attempt != :first or @has(played.ride.number) { return false }
+  @entries.push(entry_for(played))
   true
 }

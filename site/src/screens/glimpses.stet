@@ -83,6 +83,7 @@ view Progress() {
 view Controls() {
   live glimpsed = session.current.glimpsed
   live is_moving = elevator.visit_next_floor.running
+  live is_warned = elevator.is_in_lobby and session.is_ride_seen
 
   fn go() {
     if @glimpsed == floors { return session.start_framing() }
@@ -91,8 +92,19 @@ view Controls() {
   }
 
   <div class="controls">
+    if @is_warned {
+      <p id="seen-warning" role="status">
+        "You’ve seen this ride before, so it won’t go in your logbook."
+      </p>
+    }
     // A disabled button would lose the focus, and Space couldn't call the next floor.
-    <button autofocus class="primary call" aria-disabled={@is_moving} on.click={go()}>
+    <button
+      autofocus
+      class="primary call"
+      aria-disabled={@is_moving}
+      aria-describedby={if @is_warned { "seen-warning" } else { none }}
+      on.click={go()}
+    >
       if @is_moving {
         "Watch the doors"
       } else if elevator.is_in_lobby {

@@ -26,9 +26,7 @@ fn row_for(position: Int, entry: Entry) -> Row {
 pub view History() {
   <section class="history" tabindex="-1">
     if session.is_repeat {
-      <p class="note">
-        "You’ve taken this ride before, so only your first try is in your logbook."
-      </p>
+      <p class="note">"You’d seen this ride before, so this try isn’t in your logbook."</p>
     }
     if session.entries.size > 1 {
       <Rides entries={session.entries}/>

@@ -1,0 +1,26 @@
+// The rides whose doors have opened in this browser, whether or not they were finished.
+import json { Json }
+import ./logbook { Logbook }
+import ./ride { RideNumber }
+
+pub data Sightings { rides: List<RideNumber> = [] }
+pub Sightings is Json
+
+// A logbook may have rides from before sightings were kept.
+pub fn Sightings.has_seen(self, number: RideNumber, book: Logbook) -> Bool {
+  claim result == (@rides.has(number) or any entry in book.entries { entry.ride == number })
+
+  @rides.has(number) or book.has(number)
+}
+
+// Returns whether this is the first sight of the ride.
+pub fn Sightings.see(edit self, number: RideNumber, book: Logbook) -> Bool {
+  claim result == not old @has_seen(number, book)
+  claim every other: RideNumber {
+    @has_seen(other, book) == (other == number or old @has_seen(other, book))
+  }
+
+  if @has_seen(number, book) { return false }
+  @rides.push(number)
+  true
+}
