@@ -11,12 +11,6 @@ Without `--scripts`, the tests that read screenshots can't run, and the verdict 
 
 It's written in Stet, whose pages are experimental. It has only been tried in Chromium.
 
-## Questions for the owner
-The spec leaves these open.
-- **Does "room to err" call for bare wall on both sides of a clear edge?** Today it means that the frame can go 40 cm either way. A clear edge only keeps 5 cm from everything, and 65% of them pass within 10 cm of something that could anchor them. Under 2% keep 20 cm away, so more room would need emptier kitchens.
-- **How much has to be cut?** Today an edge is cutting if it runs through something for 4 cm, so that a shelf counts. 24% of cutting edges run through less than 10 cm of solid parts, and in 5% of views under 100 cm² of the table, shelf or curtain that's cut is in the doorway.
-- **Should the doors' time go with a link and a logbook entry?** Today it goes with neither, so a friend may get a longer look, and the logbook averages rides of 1, 2 and 4 seconds together.
-
 ## Using it
 - Choose how long the doors stay open, and call each floor when you're ready. A glimpse waits while the tab is hidden.
 - Drag an edge, or Tab to it and use the arrow keys, with Shift for long steps. Escape undoes a drag that's under way.
@@ -30,6 +24,18 @@ The spec leaves these open.
 - A later try is played and revealed in full. The lobby warns that it won't be logged, and the reveal says that it wasn't.
 - Clearing the logbook forgets what was seen. A try that's under way in another tab stays the first or later one that it was, and its ride is still logged at most once.
 - **The page can't know what was seen where it couldn't save, or in another browser.** With storage full or blocked, a ride still plays to its reveal. Browsers also have no lock on this storage, so if two tabs open their doors within a few milliseconds, both may count as first, and the one that finishes sooner is logged.
+
+### The doors' time
+- A copied link has the time that its ride was played at, as in `?ride=1234&doors=4`.
+- `doors=1`, `doors=2` or `doors=4` picks that time in the lobby, with or without a ride's number. Any other value, or none, gives 2 seconds. You may still choose another, and the time that you rode at is the one that's kept. "Ride again" keeps your choice.
+- The reveal says how long the doors were open, and each entry keeps that time. Entries from before times were kept show "not recorded".
+- No average mixes times. The logbook has a sentence for each time that has entries, in the order 1, 2, 4 seconds, not recorded.
+- Another time doesn't make it another ride.
+
+### Kitchens and views
+Shared links depend on these, so leave them as they are.
+- "Room to err" means that each edge can go 40 cm either way. It doesn't call for more bare wall.
+- A cut through the end of a shelf is still a cut.
 
 ## The rules that it keeps
 These are proved for every call that returns. All but the last are about the code in site/src/rules.
