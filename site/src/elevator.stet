@@ -3,20 +3,11 @@ import ./chime
 import ./rules/stop { Stop }
 import ./session
 
-pub table Look | title: Str  | time: Duration {
-  glance       | "1 second"  | 1s
-  usual        | "2 seconds" | 2s
-  long         | "4 seconds" | 4s
-}
-
 const travel_time = 1400ms
 const slide_time = 400ms
 
 // A longer gap between frames means that the tab was hidden.
 const longest_frame_ms = 100.0
-
-// How long the doors stay fully open. It's chosen in the lobby, and holds for the whole ride.
-pub var look = Look.usual
 
 // The floor that the needle points to, where the lobby is 0.
 pub var needle = 0.0
@@ -28,8 +19,6 @@ pub var opening = 1.0
 pub var showing: Stop? = none
 
 pub var is_in_lobby = true
-
-pub fn choose_look(choice: Look) { @look = choice }
 
 pub fn return_to_lobby() {
   session.start_new_ride()
@@ -54,7 +43,7 @@ pub action visit_next_floor() {
   session.start_glimpse()
   @showing = stop
   await glide(slide_time, part => @opening = ease(part))
-  await glide(@look.time, _ => {})
+  await glide(session.current.look.time, _ => {})
   await shut_doors()
   @showing = none
   session.finish_glimpse()

@@ -2,6 +2,7 @@
 import json
 import test_tabs { BrowserTab, css, open_blank_tab, wait }
 import ./rules/logbook { Entry, Logbook }
+import ./rules/look { Look }
 import ./rules/rect { Rect, Side }
 import ./rules/ride { Ride }
 
@@ -32,17 +33,19 @@ pub fn logged(tab: BrowserTab) -> List<Entry> {
   json.decode<Logbook>(tab.stored(:local, "logbook") else return []).entries
 }
 
+pub fn time_picked(tab: BrowserTab) -> List<Text> { tab.texts(css(`[aria-pressed="true"]`)) }
+
 pub fn glimpse_next(tab: BrowserTab) {
   tab.click(css(".call"))
   wait(6s)
 }
 
 // Takes all four glimpses, and goes on into the first whole kitchen.
-pub fn reach_framing(tab: BrowserTab) {
-  tab.click("1 second")
+pub fn reach_framing(tab: BrowserTab, doors: Look = :glance) {
+  tab.click(doors.title)
   for _ in 0..4 {
     tab.click(css(".call"))
-    wait(4s)
+    wait(3s + doors.time)
   }
 
   tab.click("Revisit the kitchens")
@@ -119,8 +122,8 @@ pub const mixed_errors = [[32, 10, 5, -6], [-8, 0, 20, 14], [12, 9, -40, 3], [25
 pub fn every_edge(error: Int) -> [[Int; 4]; 4] { [[error; 4]; 4] }
 
 // Plays a ride from the lobby to the reveal.
-pub fn play_ride(tab: BrowserTab, number: Int, errors: [[Int; 4]]) {
-  reach_framing(tab)
+pub fn play_ride(tab: BrowserTab, number: Int, errors: [[Int; 4]], doors: Look = :glance) {
+  reach_framing(tab, doors: doors)
   for floor, stop in Ride(number).stops {
     (shown, error) = (stop.shown, errors[floor])
     set_frame(tab, Rect {

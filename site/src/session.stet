@@ -4,11 +4,13 @@ import storage
 import widgets/dialog
 import ./rules/game { Game }
 import ./rules/logbook { Logbook }
+import ./rules/look { Look }
 import ./rules/rect { Side }
 import ./rules/ride { Ride, RideNumber }
 import ./seen
 
-pub var current = Game(Ride(linked_number() else random_number()))
+pub var current =
+  Game(Ride(linked_number() else random_number()), Look.from_link(router.query("doors")))
 
 live saved = storage.slot("logbook", Logbook {})
 pub live entries = @saved.value.entries
@@ -24,11 +26,13 @@ fn linked_number() -> RideNumber? { RideNumber.of(try (try router.query("ride"))
 fn random_number() -> RideNumber { 1 + Random.below(999_999) }
 
 pub fn start_new_ride() {
-  @current = Game(Ride(random_number()))
+  @current = Game(Ride(random_number()), @current.look)
 
   // Otherwise a reload would go back to the ride that a link named.
   if router.query("ride") is not none { router.replace("/") }
 }
+
+pub fn choose_look(choice: Look) { @current.choose_look(choice) }
 
 // Call this as the doors begin to open.
 pub fn start_glimpse() {

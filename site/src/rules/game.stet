@@ -1,6 +1,7 @@
 // A player's way through one ride. No step changes the ride, so no thing moves between the glimpse
 // and the test.
 import ./frame { Frame, fits }
+import ./look { Look }
 import ./rect { Rect, Side }
 import ./ride { Ride, floors }
 import ./stop { Stop }
@@ -12,6 +13,7 @@ pub type Attempt = not_begun | first | later
 
 pub type Game {
   pub readonly ride: Ride,
+  pub readonly look: Look,
   pub readonly attempt: Attempt,
   pub readonly phase: Phase,
   pub readonly glimpsed: Int,
@@ -28,12 +30,22 @@ pub type Game {
   // Every answer is a frame that the player could have made.
   claim every answer in @answers { fits(answer) }
 
-pub fn Game.new(take ride: Ride) -> Game {
+pub fn Game.new(take ride: Ride, look: Look) -> Game {
   claim result.ride == ride and result.phase == :glimpsing and result.glimpsed == 0
-  claim result.attempt == :not_begun
+  claim result.look == look and result.attempt == :not_begun
 
   frame = ride.stops[0].first_frame()
-  Game { ride, attempt: :not_begun, phase: :glimpsing, glimpsed: 0, frame, answers: [] }
+  Game { ride, look, attempt: :not_begun, phase: :glimpsing, glimpsed: 0, frame, answers: [] }
+}
+
+// Once the doors have opened, their time holds for the whole ride.
+pub fn Game.choose_look(edit self, choice: Look) {
+  claim identical(self, Game {
+    ..old self,
+    look: if @attempt == :not_begun { choice } else { old @look },
+  })
+
+  if @attempt == :not_begun { @look = choice }
 }
 
 pub fn Game.begin(edit self, is_first_sight: Bool) {
@@ -85,7 +97,7 @@ pub fn Game.move_edge(edit self, side: Side, at: Int) {
 
 // Takes the frame as this kitchen's answer, and goes on to the next.
 pub fn Game.keep_frame(edit self) {
-  claim identical(@ride, old @ride) and @attempt == old @attempt
+  claim identical(@ride, old @ride) and @look == old @look and @attempt == old @attempt
   claim if old @phase == :framing {
     @answers == old @answers + [old @frame.rect]
   } else {

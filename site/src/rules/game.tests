@@ -1,5 +1,5 @@
 test "a game glimpses every kitchen, then frames each in the same order" {
-  var game = Game(Ride(1))
+  var game = Game(Ride(1), :usual)
   stops = Ride(1).stops
   for stop in stops {
     expect game.next_glimpse() == stop and game.being_framed() is none
@@ -18,9 +18,9 @@ test "a game glimpses every kitchen, then frames each in the same order" {
 }
 
 test "steps that come too early do nothing" {
-  var game = Game(Ride(1))
+  var game = Game(Ride(1), :usual)
   game.start_framing()
   game.move_edge(:left, 0)
   game.keep_frame()
-  expect game == Game(Ride(1))
+  expect game == Game(Ride(1), :usual)
 }

@@ -6,7 +6,7 @@ import ./stop { Stop }
 
 // Plays a ride to its end, with `answer` choosing each frame.
 pub fn finished_game(number: RideNumber, answer: fn(Stop) -> Rect) -> Game {
-  var played = Game(Ride(number))
+  var played = Game(Ride(number), :usual)
   for _ in 0..4 { played.finish_glimpse() }
   played.start_framing()
   for stop in Ride(number).stops {

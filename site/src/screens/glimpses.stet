@@ -3,9 +3,10 @@ import random
 import ../art/cabin { Cabin }
 import ../art/scene { Scene }
 import ../chime
-import ../elevator { Look }
+import ../elevator
 import ../rules/decor { Decor }
 import ../rules/kitchen
+import ../rules/look { Look }
 import ../rules/rect { Rect }
 import ../rules/ride { floors }
 import ../rules/things { Thing }
@@ -130,7 +131,7 @@ view LookChooser() {
     <span id="look-label">"The doors stay open for"</span>
     <div class="segmented" role="group" aria-labelledby="look-label">
       for look in Look.all {
-        <button aria-pressed={look == elevator.look} on.click={elevator.choose_look(look)}>
+        <button aria-pressed={look == session.current.look} on.click={session.choose_look(look)}>
           {look.title}
         </button>
       }

@@ -6,7 +6,8 @@ import ../session
 type Copying = not_tried | copied | refused
 
 fn link_to_ride() -> Text {
-  "{window.location.origin}{window.location.pathname}?ride={session.current.ride.number}"
+  query = "ride={session.current.ride.number}&doors={session.current.look.in_link}"
+  "{window.location.origin}{window.location.pathname}?{query}"
 }
 
 pub view WhatNext() {

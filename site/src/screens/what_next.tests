@@ -1,5 +1,6 @@
-import test_tabs { BrowserTab, css, role }
-import ../helpers { keep_frame, open_ride, reach_framing, rect_drawn }
+import test_tabs { BrowserTab, css, open_blank_tab, role }
+import ../helpers { follow_link, keep_frame, open_ride, reach_framing, rect_drawn, time_picked }
+import ../rules/look { Look }
 
 with test_tabs
 
@@ -23,7 +24,7 @@ test "riding again starts in the lobby, with other kitchens and an address that 
   expect hurry_through(tab) != first
 }
 
-test "the copied link gives a friend the same ride, from its start" {
+test "the copied link gives a friend the same ride and time, from its start" {
   set_time_limit(120s)
   tab = open_ride(1)
   _ = hurry_through(tab)
@@ -32,7 +33,21 @@ test "the copied link gives a friend the same ride, from its start" {
   tab.click("Copy this ride for a friend")
   expect tab.has_text(css(".what-next"), "Copied.")
   expect tab.texts(css(".address")) == [tab.copied() else "nothing"]
-  (_, number) = (tab.copied() else "").cut_text("/?ride=")
-  friend = open_ride((number else "").to_int() else panic("the link has no number"))
+  (_, query) = (tab.copied() else "").cut_text("/?")
+  friend = open_blank_tab(browser: "friend")
+  follow_link(friend, "/?{query else panic("the link has no query")}")
+  expect time_picked(friend) == ["1 second"]
   expect hurry_through(friend) == frames
+}
+
+test "the reveal, the link and the next ride each have the time that was played at" {
+  (doors, seconds) = each((Look.usual, 2), (Look.long, 4))
+  tab = open_ride(1234)
+  reach_framing(tab, doors: doors)
+  for _ in 0..4 { keep_frame(tab) }
+  expect tab.is_visible("The doors were open for {seconds} seconds on each floor.")
+  tab.click("Copy this ride for a friend")
+  expect (tab.copied() else "").ends_with("/?ride=1234&doors={seconds}")
+  tab.click("Ride again, with new kitchens")
+  expect time_picked(tab) == ["{seconds} seconds"]
 }
