@@ -21,12 +21,18 @@ test "a ride that's reloaded after its first floor is revealed in full, and isn'
   expect was_warned and tab.is_visible(reveal_note)
 }
 
-test "a reload in the lobby isn't a look" {
+test "a reload in the lobby isn't a look, and another time doesn't make another ride" {
   tab = open_ride(1)
   reload(tab)
   expect not tab.is_visible(lobby_warning)
   finish(tab, 1)
   expect marks_logged(tab) == [1] and not tab.is_visible(reveal_note)
+  first_try = logged(tab)
+  follow_link(tab, "/?ride=1&doors=4")
+  expect tab.is_visible(lobby_warning)
+  play_ride(tab, 1, every_edge(10), doors: :long)
+  expect tab.is_visible(reveal_note)
+  expect logged(tab) == first_try and first_try[0].doors == Look.usual
 }
 
 test "the tab that first showed a ride logs it, even if another finishes sooner" {

@@ -2,6 +2,7 @@
 import json { Json }
 import ./comparison
 import ./game { Game }
+import ./look { Look }
 import ./ride { RideNumber }
 import ./score
 import ./view { EdgeKind }
@@ -13,7 +14,8 @@ type Area = Int where 0 <= it <= 1_000_000
 type ShownArea = Int where 1 <= it <= 1_000_000
 type Total = Int where -10_000 <= it <= 10_000
 
-// `cutting` and `clear` are the overshoots of that kind of edge, added up.
+// `cutting` and `clear` are the overshoots of that kind of edge, added up. `doors` is none in an
+// entry from before times were kept.
 pub data Entry {
   ride: RideNumber,
   shown: ShownArea,
@@ -21,6 +23,7 @@ pub data Entry {
   lost: Area,
   cutting: Total,
   clear: Total,
+  doors: Look?,
 }
 
 pub Entry is Json
@@ -29,7 +32,7 @@ pub fn entry_for(played: Game) -> Entry {
   require played.phase == :finished
 
   spec all = score.recalls(played)
-  claim result.ride == played.ride.number
+  claim result.ride == played.ride.number and result.doors == played.look
   claim result.shown == all.sum(recall => score.shown_area(recall))
   claim result.imagined == all.sum(recall => score.imagined_area(recall))
   claim result.lost == all.sum(recall => score.lost_area(recall))
@@ -45,6 +48,7 @@ pub fn entry_for(played: Game) -> Entry {
     lost: areas.lost,
     cutting: comparison.group(recalls, :cutting).total(),
     clear: comparison.group(recalls, :clear).total(),
+    doors: played.look,
   }
 }
 
@@ -72,6 +76,43 @@ pub proof fn agrees_with_the_chart(played: Game, kind: EdgeKind) {
         edges.mean_overshoot() == if kind == :cutting { both.0 } else { both.1 }
       }
   }
+}
+
+// The mean overshoots of the rides that were played at one time.
+pub data Average { doors: Look?, rides: Int, cutting: Int, clear: Int }
+
+const listed_times: List<Look?> = [Look.glance, Look.usual, Look.long, none]
+
+spec fn comes_before(earlier: Look?, later: Look?) -> Bool {
+  first = earlier else return false
+  second = later else return true
+  first.time < second.time
+}
+
+pub fn averages(entries: [Entry]) -> List<Average> {
+  // Each is of all the rides at its time, and of no others.
+  claim every average in result {
+    alike = entries.filter(entry => entry.doors == average.doors)
+    average.rides == alike.size > 0
+      and score.is_rounded(average.cutting, alike.sum(entry => entry.cutting), 8 * alike.size)
+      and score.is_rounded(average.clear, alike.sum(entry => entry.clear), 8 * alike.size)
+  }
+
+  claim every entry in entries {
+    any average in result { average.doors == entry.doors }
+  }
+
+  claim every i in 1..result.size { comes_before(result[i - 1].doors, result[i].doors) }
+
+  var found = List<Average>()
+  for doors in listed_times {
+    alike = entries.filter(entry => entry.doors == doors)
+    if alike.is_empty() { continue }
+    (cutting, clear) = means(alike)
+    found.push(Average { doors, rides: alike.size, cutting, clear })
+  }
+
+  found
 }
 
 pub data Logbook { entries: List<Entry> = [] }

@@ -10,3 +10,26 @@ test "the wildest frames still make an entry, which reads back" (number: RideNum
   book = Logbook { entries: [entry_for(played)] }
   expect json.decode<Logbook>(json.encode(book)) == book
 }
+
+test "the averages come in the order 1, 2, 4 seconds and not recorded, however the rides came" {
+  times: List<Look?> = [none, Look.long, Look.glance, Look.usual, Look.glance, none]
+  entries = List.filled_by(times.size, i => {
+    Entry {
+      ride: i + 1,
+      shown: 1,
+      imagined: 0,
+      lost: 0,
+      cutting: 8 * i,
+      clear: -8 * i * i,
+      doors: times[i],
+    }
+  })
+
+  expect averages(entries) == [
+    Average { doors: :glance, rides: 2, cutting: 3, clear: -10 },
+    Average { doors: :usual, rides: 1, cutting: 3, clear: -9 },
+    Average { doors: :long, rides: 1, cutting: 1, clear: -1 },
+    Average { doors: none, rides: 2, cutting: 3, clear: -13 },
+  ]
+  expect averages([]) == []
+}

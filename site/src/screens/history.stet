@@ -2,12 +2,12 @@
 import fields
 import extra/data_table
 import widgets/dialog
-import ../rules/logbook { Entry }
+import ../rules/logbook { Average, Entry }
 import ../rules/wording
 import ../session
 
 // The shares are in hundredths of a percent, so that the table sorts them as numbers.
-data Row { ride: Int, imagined: Int, lost: Int, cutting: Int, clear: Int }
+data Row { ride: Int, doors: Text, imagined: Int, lost: Int, cutting: Int, clear: Int }
 Row is fields.Fields
 
 const whole_share = 10_000
@@ -16,6 +16,7 @@ fn row_for(position: Int, entry: Entry) -> Row {
   (cutting, clear) = logbook.means([entry])
   Row {
     ride: position + 1,
+    doors: entry.doors?.title else "not recorded",
     imagined: whole_share * entry.imagined / entry.shown,
     lost: whole_share * entry.lost / entry.shown,
     cutting,
@@ -40,10 +41,10 @@ pub view History() {
 }
 
 view Rides(entries: List<Entry>) {
-  live means = logbook.means(entries)
   live rows = List.filled_by(entries.size, i => row_for(i, entries[i]))
   live columns = [
     data_table.column("ride", "Ride"),
+    data_table.column("doors", "Doors"),
     data_table.column("imagined", "Imagined", numeric: true),
     data_table.column("lost", "Lost", numeric: true),
     data_table.column("cutting", "Cutting edges", numeric: true),
@@ -54,15 +55,11 @@ view Rides(entries: List<Entry>) {
 
   <div class="rides">
     <h2>"Your logbook"</h2>
-    <p class="lead overall">
-      "Over {entries.size} rides, your edges averaged "
-      <Length cm={@means.0}/>
-      " where they cut through something, and "
-      <Length cm={@means.1}/> " where they crossed bare wall."
-    </p>
+    for i, average in logbook.averages(entries) key i { <Overall average={average}/> }
     <data_table.Table table={@table} label="Your rides" style.max-height="30rem">
       view cell(row, field) {
         match field {
+          "doors" => "{row.doors}"
           "imagined" => "{wording.percent(row.imagined, whole_share)}"
           "lost" => "{wording.percent(row.lost, whole_share)}"
           "cutting" => <Length cm={row.cutting}/>
@@ -76,6 +73,17 @@ view Rides(entries: List<Entry>) {
       <button class="link" on.click={session.ask_to_clear_logbook()}>"Clear the logbook"</button>
     </p>
   </div>
+}
+
+view Overall(average: Average) {
+  <p class="lead overall">
+    "Over {average.rides.with_noun("ride", "rides")} "
+    if average.doors is some(look) { "at {look.title}" } else { "whose time was not recorded" }
+    ", your edges averaged "
+    <Length cm={average.cutting}/>
+    " where they cut through something, and "
+    <Length cm={average.clear}/> " where they crossed bare wall."
+  </p>
 }
 
 view Length(cm: Int) {

@@ -1,5 +1,10 @@
-import test_tabs { BrowserTab, css }
-import ../helpers { mixed_errors, old_logbook, open_ride, play_ride }
+import test_tabs { BrowserTab, css, open_blank_tab }
+import ../helpers {
+  drag_frame, follow_link, keep_frame, mixed_errors, old_logbook, open_ride, play_ride,
+  reach_framing,
+}
+import ../rules/look { Look }
+import ../rules/ride { Ride }
 
 with test_tabs
 
@@ -10,15 +15,46 @@ fn tab_with_logbook(saved: Str) -> BrowserTab {
   tab
 }
 
+fn sentence(rides: Str, cutting: Str, clear: Str) -> Text {
+  "Over {rides}, your edges averaged {cutting} where they cut through something, and {clear} where they crossed bare wall."
+}
+
 // This ride's edges add up to 102 and −10 cm, so the sixteen of each kind add up to 78 and −90.
-test "the logbook lists the newest ride first, and averages over all of them" {
+test "the logbook lists the newest ride first, and averages over those with one time" {
   set_time_limit(120s)
-  tab = tab_with_logbook(old_logbook)
-  expect tab.texts(css(".rides tbody td"))
-    == ["Ride 2", "23%", "9%", "+13 cm", "−1 cm", "Ride 1", "5%", "15%", "−3 cm", "−10 cm"]
-  expect tab.texts(css(".overall")) == [
-    "Over 2 rides, your edges averaged +5 cm where they cut through something, and −6 cm where they crossed bare wall.",
+  tab = tab_with_logbook(old_logbook.replace("-80", `-80,"doors":"1s"`))
+  expect tab.texts(css(".rides tbody td")) == [
+    "Ride 2", "1 second", "23%", "9%", "+13 cm", "−1 cm", "Ride 1", "1 second", "5%", "15%",
+    "−3 cm", "−10 cm",
   ]
+  expect tab.texts(css(".overall")) == [sentence("2 rides at 1 second", "+5 cm", "−6 cm")]
+}
+
+test "each time has its own sentence, and an old entry keeps its figures" {
+  set_time_limit(5m)
+  tab = open_blank_tab()
+  tab.store(:local, "logbook", old_logbook)
+  for (number, doors, error) in [(3, Look.long, 20), (1, Look.usual, 10), (2, Look.usual, -5)] {
+    follow_link(tab, "/?ride={number}")
+    reach_framing(tab, doors: doors)
+    for stop in Ride(number).stops {
+      drag_frame(tab, stop.shown.grown(error))
+      keep_frame(tab)
+    }
+  }
+
+  expect tab.texts(css(".overall")) == [
+    sentence("2 rides at 2 seconds", "+3 cm", "+3 cm"),
+    sentence("1 ride at 4 seconds", "+20 cm", "+20 cm"),
+    sentence("1 ride whose time was not recorded", "−3 cm", "−10 cm"),
+  ]
+  expect tab.texts(css(".rides th:nth-child(2)")) == ["Doors"]
+  expect tab.texts(css(".rides td:nth-child(2)"))
+    == ["2 seconds", "2 seconds", "4 seconds", "not recorded"]
+  expect tab.texts(css(".rides tbody td"))[18..]
+    == ["Ride 1", "not recorded", "5%", "15%", "−3 cm", "−10 cm"]
+  tab.visit("/?ride=77")
+  expect tab.is_visible(css("#seen-warning"))
 }
 
 test "a second try at a ride isn't logged, even if both were under way at once" {
