@@ -1,11 +1,14 @@
 import router
 import widgets/dialog
+import ./chime { Speaker, WebAudio }
 import ./elevator
 import ./screens/framing { Framing }
 import ./screens/glimpses { Glimpses }
 import ./screens/results { Reveal }
 import ./seen
 import ./session
+
+with Speaker = WebAudio {}
 
 // The logbook is only cleared after a yes, and nothing else but keeping a frame writes to it.
 // `seen.add` has a slot of its own.

@@ -3,8 +3,6 @@ import browser
 
 pub var is_on = true
 
-var audio: AudioContext? = none
-
 pub fn turn(on: Bool) {
   @is_on = on
   prepare()
@@ -12,25 +10,44 @@ pub fn turn(on: Bool) {
 
 // A browser allows sound only after a press, so call this from one.
 pub fn prepare() {
-  if @is_on and @audio is none and window.supports("AudioContext") { @audio = AudioContext() }
+  if @is_on { Speaker.wake() }
 }
+
+pub fn ring() {
+  if not @is_on { return }
+  Speaker.strike()
+}
+
+// A test can't hear the browser, so it listens here.
+pub port Speaker {
+  wake()
+  strike()
+}
+
+var audio: AudioContext? = none
 
 // Each is a frequency and its loudness. A bell's overtones aren't whole multiples of its note.
 const partials = [(880.0, 0.12), (1765.0, 0.03), (2430.0, 0.015)]
 
-pub fn ring() {
-  context = @audio else return
-  if not @is_on { return }
+pub data WebAudio {}
 
-  now = context.current_time
-  for (frequency, loudness) in partials {
-    tone = OscillatorNode(context, frequency: frequency, type: :sine)
-    volume = GainNode(context)
-    volume.gain.set_value_at_time(loudness, now)
-    volume.gain.exponential_ramp_to_value_at_time(0.0001, now + 1.6)
-    tone.connect(volume)
-    volume.connect(context.destination)
-    tone.start(now)
-    tone.stop(now + 1.6)
+pub WebAudio is Speaker {
+  fn wake(self) {
+    if chime.audio is none and window.supports("AudioContext") { chime.audio = AudioContext() }
+  }
+
+  fn strike(self) {
+    context = chime.audio else return
+    now = context.current_time
+    for (frequency, loudness) in partials {
+      tone = OscillatorNode(context, frequency: frequency, type: :sine)
+      volume = GainNode(context)
+      volume.gain.set_value_at_time(loudness, now)
+      volume.gain.exponential_ramp_to_value_at_time(0.0001, now + 1.6)
+      tone.connect(volume)
+      volume.connect(context.destination)
+      tone.start(now)
+      tone.stop(now + 1.6)
+    }
   }
 }
