@@ -5,9 +5,11 @@ import ./elevator
 import ./screens/framing { Framing }
 import ./screens/glimpses { Glimpses }
 import ./screens/results { Reveal }
+import ./screens/what_next { BrowserCopier, Copier }
 import ./seen
 import ./session
 
+with Copier = BrowserCopier {}
 with Speaker = WebAudio {}
 
 // The logbook is only cleared after a yes, and nothing else but keeping a frame writes to it.

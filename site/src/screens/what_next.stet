@@ -5,6 +5,21 @@ import ../session
 
 type Copying = not_tried | copied | refused
 
+// A test's browser never refuses to copy, so a test refuses here.
+pub port Copier {
+  write(text: Str) within forever -> written | refused
+}
+
+pub data BrowserCopier {}
+
+pub BrowserCopier is Copier {
+  fn write(self, text: Str) -> Copier.write {
+    claim (result is :written) == (Clipboard.write(text) returned true)
+
+    if await Clipboard.write(text) { :written } else { :refused }
+  }
+}
+
 fn link_to_ride() -> Text {
   query = "ride={session.current.ride.number}&doors={session.current.look.in_link}"
   "{window.location.origin}{window.location.pathname}?{query}"
@@ -24,7 +39,9 @@ pub view WhatNext() {
       <button class="primary call" on.click={ride_again()}>"Ride again, with new kitchens"</button>
       <button
         class="share"
-        on.click={@copying = if await Clipboard.write(@address) { :copied } else { :refused }}
+        on.click={
+          @copying = if await Copier.write(@address) is :written { :copied } else { :refused }
+        }
       >
         "Copy this ride for a friend"
       </button>

@@ -51,3 +51,31 @@ test "the reveal, the link and the next ride each have the time that was played 
   tab.click("Ride again, with new kitchens")
   expect time_picked(tab) == ["{seconds} seconds"]
 }
+
+type RefusingCopier {}
+
+RefusingCopier is Copier {
+  fn write(self, _text: Str) -> Copier.write { :refused }
+}
+
+test "a browser that refuses to copy gets the whole link, and no word of Copied"
+    with Copier = RefusingCopier {} {
+  tab = open_ride(7)
+  reach_framing(tab, doors: :long)
+  for _ in 0..4 { keep_frame(tab) }
+  tab.click("Copy this ride for a friend")
+  expect tab.texts(css(".what-next .note"))
+    == ["This browser wouldn’t copy the link. Here it is, to copy by hand."]
+  expect tab.texts(css(".address")) == ["https://page.test/?ride=7&doors=4"]
+}
+
+test "a copy that fails takes back an earlier Copied" with Copier = RefusingCopier {} {
+  tab = open_ride(7)
+  _ = hurry_through(tab)
+  Copier.write.answer_next(:written)
+  tab.click("Copy this ride for a friend")
+  expect tab.has_text(css(".what-next"), "Copied.")
+  Copier.write.answer_next(each(:refused, :malformed))
+  tab.click("Copy this ride for a friend")
+  expect not tab.has_text(css(".what-next"), "Copied.")
+}
