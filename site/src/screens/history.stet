@@ -43,12 +43,12 @@ pub view History() {
 view Rides(entries: List<Entry>) {
   live rows = List.filled_by(entries.size, i => row_for(i, entries[i]))
   live columns = [
-    data_table.column("ride", "Ride"),
-    data_table.column("doors", "Doors"),
-    data_table.column("imagined", "Imagined", numeric: true),
-    data_table.column("lost", "Lost", numeric: true),
-    data_table.column("cutting", "Cutting edges", numeric: true),
-    data_table.column("clear", "Clear edges", numeric: true),
+    data_table.column("ride", "Ride", width: 88),
+    data_table.column("doors", "Doors", width: 160),
+    data_table.column("imagined", "Imagined", width: 108, numeric: true),
+    data_table.column("lost", "Lost", width: 96, numeric: true),
+    data_table.column("cutting", "Cutting edges", width: 144, numeric: true),
+    data_table.column("clear", "Clear edges", width: 116, numeric: true),
   ]
   live table =
     data_table.table(@rows, row => "{row.ride}", @columns, default_sort: "-ride", is_paged: false)

@@ -57,6 +57,16 @@ test "each time has its own sentence, and an old entry keeps its figures" {
   expect tab.is_visible(css("#seen-warning"))
 }
 
+test "the Doors column doesn't cut its words short" {
+  set_time_limit(120s)
+  tab = tab_with_logbook(old_logbook)
+  for width in [1280, 768, 660, 320] {
+    tab.resize(width, 900)
+    expect not tab.overflows_horizontally(css(".rides td", text: "not recorded"))
+    expect not tab.overflows_horizontally(css("html"))
+  }
+}
+
 test "a second try at a ride isn't logged, even if both were under way at once" {
   set_time_limit(120s)
   (first, second) = (open_ride(1), open_ride(1))
