@@ -16,7 +16,7 @@ It's written in Stet, whose pages are experimental. It has only been tried in Ch
 - Drag an edge, or Tab to it and use the arrow keys, with Shift for long steps. Escape undoes a drag that's under way.
 - Lengths are centimeters on the kitchen's wall. "Imagined" and "lost" are shares of the area that was shown. Whether you lean wide or tight is judged by your edges, since areas favor wide frames.
 - A link such as `?ride=1234` gives a friend the same kitchens, for as long as the generator isn't changed.
-- Finished rides go in a logbook in your browser. A ride that's under way isn't saved, so the browser asks before it reloads or leaves the page, and the ride then starts over.
+- Finished rides go in a logbook in your browser, which is shown once it has two. A ride that's under way isn't saved, so the browser asks before it reloads or leaves the page, and the ride then starts over.
 
 ### Second looks
 - A ride is seen once the doors begin to open on its first kitchen, or if it's in the logbook. Visiting the lobby doesn't count.
@@ -38,7 +38,7 @@ Shared links depend on these, so leave them as they are.
 - A cut through the end of a shelf is still a cut.
 
 ## The rules that it keeps
-These are proved for every call that returns. All but the last are about the code in site/src/rules.
+These are proved for every call that returns. All but the last two are about the code in site/src/rules.
 
 | Rule | What's proved | Where |
 |-|-|-|
@@ -51,8 +51,11 @@ These are proved for every call that returns. All but the last are about the cod
 | An edge is counted with the right kind | It's called cutting just when the doorway's edge cut something's solid part, and clear just when it touched nothing. A cutting edge has a thing to name, and names only what it cut | score.stet, stop.stet |
 | The two kinds are compared fairly | Every edge is counted once, and each kind gets eight in a ride. An average is its edges' total over their number, to the nearest centimeter, with halves rounded away from zero | comparison.stet, logbook.stet |
 | The logbook agrees with the reveal | An entry has its ride's areas and each kind's total. Its averages are the chart's, and those over several rides count eight edges of a kind for each | logbook.stet |
-| A ride is logged once | An entry is added only if its ride isn't there, and no other entry changes | logbook.stet |
-| The logbook is only cleared after a yes | It's cleared only once the dialog has been accepted, and the only other step that writes to it is keeping a frame. That this step just adds the ride's entry is only tested. Stet's proofs about pages are experimental | app.stet |
+| A ride is logged once, from its first try | An entry is added just when its game is a first try and its ride isn't there, and no other entry changes. A sight is the first just when the ride is neither seen nor logged, and then it's seen, with no other forgotten. That the page asks as the doors open, and saves the answer for other tabs, is only tested | logbook.stet, sightings.stet, game.stet |
+| An entry has its ride's time | No step changes a game's time once it has begun, and its entry has that time. That the doors stay open that long is only tested | game.stet, logbook.stet |
+| No average mixes times | There's one for each time that has entries, in the order 1, 2, 4 seconds, not recorded. Each counts and averages all the rides at its time, and no others | logbook.stet |
+| The logbook is only cleared after a yes | It's cleared, and what was seen is forgotten, only once the dialog has been accepted. The only other steps that save anything are keeping a frame and noting a ride as seen. That the first just adds the ride's entry, and that the second leaves the logbook alone, is only tested. Stet's proofs about pages are experimental | app.stet |
+| A refused copy isn't taken for a success | The button is told that the link was written just when the clipboard said so. What it then says is only tested | what_next.stet |
 
 Views are found by trying them at random until one passes the check for both kinds of edge and room to err. So that rule is checked for every view, and the proof is that no view gets past the check. That the search ends is only tested. It ended for each of the 999,999 ride numbers when they were all run by hand, but the tests try only a sample.
 
@@ -81,8 +84,18 @@ Pictures are compared by the mean colors of patches that are 3 to 10 cm across, 
 - That even the wildest frames make an entry within the logbook's limits. Those limits are also checked at run time, as an entry is made or read.
 - That kitchens are furnished sensibly, how long the doors stay open, the elevator's size in 63 windows, and the mouse, touch and keys.
 - That the page asks before it's left just while a ride is under way.
+- Which try is logged, warned of and noted, against a model on drawn moves of two tabs.
+- Which time a link picks, and the time in the reveal and the copied link.
 
-No test says that a kettle looks like a kettle, listens to the bell, or has the browser refuse to copy a link.
+The tests' browser can't be listened to, made to refuse a copy or made to block storage, so the tests come as near as they can.
+
+| What's tested | What's left |
+|-|-|
+| The bell strikes once a floor while it's on, and never while it's off, as counted at the `Speaker` port | That a strike can be heard. Its Web Audio code is only run in Chromium, without a panic |
+| When the `Copier` port refuses, the page says so and shows the whole link | That a real browser's refusal makes Stet's `Clipboard.write` give false |
+| With storage full, a ride plays to its reveal | Blocked storage, which Stet gives the page as empty and full |
+
+No test says that a kettle looks like a kettle.
 
 Eight edges of each kind make a demonstration, and not a study. The two kinds are matched for side and start, but not for what's near them.
 
@@ -93,6 +106,6 @@ Eight edges of each kind make a demonstration, and not a study. The two kinds ar
 | art/ | The SVG drawings |
 | screens/ | The glimpses, the framing and the reveal |
 | sight/ | The tests that read screenshots, and the small Node program that decodes those for them |
-| session.stet, elevator.stet, chime.stet | The page's state, the doors' timing and the bell |
+| session.stet, seen.stet, elevator.stet, chime.stet | The page's state, the rides that it has seen, the doors' timing and the bell |
 
 It uses Stet's look, tabs, dialog and data table. It leaves three parts that might have fit the frame. extra/zoomable's cropper moves a picture under a frame of fixed shape, where here each edge has to move alone. widgets/range_slider can't lie on the picture as its edges. extra/gestures is for panning and zooming, and holds back the first few pixels of a drag.
