@@ -19,7 +19,7 @@ It's written in Stet, whose pages are experimental. It has only been tried in Ch
 - Finished rides go in a logbook in your browser, which is shown once it has two. A ride that's under way isn't saved, so the browser asks before it reloads or leaves the page, and the ride then starts over.
 
 ### Second looks
-- A ride is seen once the doors begin to open on its first kitchen, or if it's in the logbook. Visiting the lobby doesn't count.
+- A ride is seen once the doors begin to open on its first kitchen, once the class page shows its kitchens, or if it's in the logbook. Visiting the lobby doesn't count.
 - Only the try in which this browser first saw a ride is logged. That holds across reloads, closed tabs and two tabs at once, whichever finishes first.
 - A later try is played and revealed in full. The lobby warns that it won't be logged, and the reveal says that it wasn't.
 - Clearing the logbook forgets what was seen. A try that's under way in another tab stays the first or later one that it was, and its ride is still logged at most once.
@@ -31,6 +31,29 @@ It's written in Stet, whose pages are experimental. It has only been tried in Ch
 - The reveal says how long the doors were open, and each entry keeps that time. Entries from before times were kept show "not recorded".
 - No average mixes times. The logbook has a sentence for each time that has entries, in the order 1, 2, 4 seconds, not recorded.
 - Another time doesn't make it another ride.
+
+### Handing in
+- A first try's reveal asks for a name, and "Copy my result" copies one line: the ride's number, the seconds, the sixteen errors in centimeters and the name, with commas between. Errors go left, top, right, bottom, floor by floor, with a plain minus if too tight. If the browser refuses to copy, the line is shown.
+- A name has 1 to 30 characters once trimmed, and may have commas. Characters are counted as they're seen, so an emoji or an accented letter is one. The name isn't saved.
+- A later try is never handed in. Its lobby and reveal offer the logged first try's result, and say so. If none was logged, or its entry is from before entries kept their errors, they say why there's nothing to hand in.
+- A first try that couldn't be saved is still handed in from its reveal. If two tries both counted as first, the one that was logged is handed in from both.
+
+### The class page
+- `?class` opens it. The lobby and the reveal link to it in a new tab, so that a result or a class's lines aren't lost on the way. What's pasted is neither saved nor sent, and the page never changes the logbook.
+- **The page can't tell a made-up line from a real one.** Anyone can write or alter a line, or ride again in another browser.
+- Blank lines and spaces around fields are ignored. With more than 500 different lines, it gives the limit and pools nothing. Lines that would be left out count toward that, and so do lines that differ only in capitals.
+- Each line that's left out is listed by its number in the box, with the first reason that fits:
+  1. It isn't in the form above. That includes a ride that doesn't exist, seconds other than exactly 1, 2 or 4, and an error with a plus sign, a typographic minus or a fraction.
+  2. It has a frame that no player could make on that ride, however large its numbers are.
+  3. It clashes. Among the remaining lines, those with the same ride and name, ignoring capitals, count once if their times and errors agree, under the spelling that came first. Otherwise all are left out.
+- The rest are grouped by ride and then time, smallest first, and nothing pooled mixes times. A group has a table of each person's figures, which are those that her reveal gave.
+- A group's middle figures are for all edges, cutting edges, clear edges, and cutting minus clear. Each is the median of people's unrounded averages, halfway between the middle two for an even number, and then rounded. Its chart has a dot for every person.
+- No kitchen is drawn until its group's "Show the kitchens" is pressed. That makes the ride seen in this browser.
+
+### Lean or luck
+- Each group of a class has two shows of hands, which count people. So does each of the logbook's sentences, which count rides, old entries included.
+- The first counts those whose sixteen errors total too wide, too tight, or zero. The second counts those whose cutting edges total more than their clear ones, less, or the same.
+- Ties are set aside. A side wins if it's ahead, and (its lead − 1)² is at least four times the two sides' sum. The verdict then names it, and says "more than luck would explain". Otherwise it says "could be luck", and never that there's no lean.
 
 ### Kitchens and views
 Shared links depend on these, so leave them as they are.
