@@ -33,6 +33,15 @@ pub fn logged(tab: BrowserTab) -> List<Entry> {
   json.decode<Logbook>(tab.stored(:local, "logbook") else return []).entries
 }
 
+// Each show of hands as its three counts and its verdict, as in "5 0 0 That could be luck."
+pub fn hands_shown(tab: BrowserTab, within: Str) -> List<Text> {
+  tab.texts(css("{within} .counts b, {within} .verdict")).chunks(4).map(parts => parts.join(" "))
+}
+
+pub const luck = "That could be luck."
+pub const wide_wins = "Too wide wins, by more than luck would explain."
+pub const cutting_wins = "The cutting edges win, by more than luck would explain."
+
 pub fn time_picked(tab: BrowserTab) -> List<Text> { tab.texts(css(`[aria-pressed="true"]`)) }
 
 pub fn glimpse_next(tab: BrowserTab) {

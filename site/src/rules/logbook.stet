@@ -2,6 +2,7 @@
 import json { Json }
 import ./comparison
 import ./game { Game }
+import ./hands { Shows, Totals }
 import ./look { Look }
 import ./ride { RideNumber }
 import ./score
@@ -113,6 +114,21 @@ pub fn averages(entries: [Entry]) -> List<Average> {
   }
 
   found
+}
+
+// The shows of hands that go with one time's average.
+pub fn shows_at(entries: [Entry], doors: Look?) -> Shows {
+  // They count all the rides at that time, and no others.
+  spec alike = entries.filter(entry => entry.doors == doors)
+  claim result.lean.above == alike.count(entry => entry.cutting + entry.clear > 0)
+  claim result.lean.below == alike.count(entry => entry.cutting + entry.clear < 0)
+  claim result.lean.tied == alike.count(entry => entry.cutting + entry.clear == 0)
+  claim result.cut.above == alike.count(entry => entry.cutting > entry.clear)
+  claim result.cut.below == alike.count(entry => entry.cutting < entry.clear)
+  claim result.cut.tied == alike.count(entry => entry.cutting == entry.clear)
+
+  rides = entries.filter(entry => entry.doors == doors)
+  hands.shows(rides.map(entry => Totals { cutting: entry.cutting, clear: entry.clear }))
 }
 
 pub data Logbook { entries: List<Entry> = [] }

@@ -5,6 +5,7 @@ import widgets/dialog
 import ../rules/logbook { Average, Entry }
 import ../rules/wording
 import ../session
+import ./shows_of_hands { ShowsOfHands }
 
 // The shares are in hundredths of a percent, so that the table sorts them as numbers.
 data Row { ride: Int, doors: Text, imagined: Int, lost: Int, cutting: Int, clear: Int }
@@ -55,7 +56,10 @@ view Rides(entries: List<Entry>) {
 
   <div class="rides">
     <h2>"Your logbook"</h2>
-    for i, average in logbook.averages(entries) key i { <Overall average={average}/> }
+    for i, average in logbook.averages(entries) key i {
+      <Overall average={average}/>
+      <ShowsOfHands shows={logbook.shows_at(entries, average.doors)} counted="rides"/>
+    }
     <data_table.Table table={@table} label="Your rides" style.max-height="30rem">
       view cell(row, field) {
         match field {

@@ -1,7 +1,7 @@
 import test_tabs { BrowserTab, css, open_blank_tab }
 import ../helpers {
-  drag_frame, follow_link, keep_frame, mixed_errors, old_logbook, open_ride, play_ride,
-  reach_framing,
+  drag_frame, follow_link, hands_shown, keep_frame, luck, wide_wins, mixed_errors, old_logbook,
+  open_ride, play_ride, reach_framing,
 }
 import ../rules/look { Look }
 import ../rules/ride { Ride }
@@ -55,6 +55,47 @@ test "each time has its own sentence, and an old entry keeps its figures" {
     == ["Ride 1", "not recorded", "5%", "15%", "−3 cm", "−10 cm"]
   tab.visit("/?ride=77")
   expect tab.is_visible(css("#seen-warning"))
+}
+
+test "five rides that are too wide could be luck, and a sixth wins, apart from an old entry" {
+  set_time_limit(5m)
+  tab = open_blank_tab()
+  tab.store(:local, "logbook", old_logbook)
+  old_hands: List<Text> = ["0 1 0 {luck}", "1 0 0 {luck}"]
+  for number in 1..=6 {
+    follow_link(tab, "/?ride={number}")
+    reach_framing(tab, doors: :usual)
+    for stop in Ride(number).stops {
+      drag_frame(tab, stop.shown.grown(10))
+      keep_frame(tab)
+    }
+
+    verdict = if number < 6 { luck } else { wide_wins }
+    expect hands_shown(tab, ".rides")
+      == ["{number} 0 0 {verdict}", "0 0 {number} {luck}"] + old_hands
+  }
+}
+
+test "old entries can show a lean to too tight, and to the clear edges" {
+  set_time_limit(120s)
+  entries = List.filled_by(6, i => {
+    `{"ride":RIDE,"shown":9,"imagined":0,"lost":1,"cutting":-2,"clear":1}`.replace(
+      "RIDE",
+      "{i + 2}",
+    )
+  })
+
+  tab = tab_with_logbook(`{"entries":[` + entries.join(",") + "]}")
+  expect tab.texts(css(".rides .counts li"))[6..] == [
+    "0 too wide", "6 too tight", "0 neither", "0 at cutting edges", "6 at clear edges",
+    "0 the same",
+  ]
+  expect tab.texts(css(".rides .verdict")) == [
+    luck,
+    luck,
+    "Too tight wins, by more than luck would explain.",
+    "The clear edges win, by more than luck would explain.",
+  ]
 }
 
 test "the Doors column doesn't cut its words short" {
