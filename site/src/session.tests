@@ -52,6 +52,15 @@ test "a ride in an old logbook has been seen, and its entry is left alone" {
   expect tab.is_visible(reveal_note) and tab.stored(:local, "logbook") == old_logbook
 }
 
+test "a new entry keeps its sixteen errors, and an old one beside it has none" {
+  tab = open_ride(1)
+  tab.store(:local, "logbook", old_logbook)
+  play_ride(tab, 1, helpers.mixed_errors)
+  expect logged(tab)[0].errors is none
+  expect logged(tab)[1].errors?.map(error => Int(error))
+    == [32, 10, 5, -6, -8, 0, 20, 14, 12, 9, -40, 3, 25, -4, 18, 2]
+}
+
 test "a tab that didn't hear of another's look still doesn't log its own" {
   tab = open_ride(1)
   tab.store(:local, "seen", `{"rides":[1]}`, is_heard: false)

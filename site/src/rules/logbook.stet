@@ -1,6 +1,7 @@
 // The rides that someone has finished. One ride has few edges, so a lean only shows over several.
 import json { Json }
 import ./comparison
+import ./errors { Errors }
 import ./game { Game }
 import ./hands { Shows, Totals }
 import ./look { Look }
@@ -15,8 +16,8 @@ type Area = Int where 0 <= it <= 1_000_000
 type ShownArea = Int where 1 <= it <= 1_000_000
 type Total = Int where -10_000 <= it <= 10_000
 
-// `cutting` and `clear` are the overshoots of that kind of edge, added up. `doors` is none in an
-// entry from before times were kept.
+// `cutting` and `clear` are the overshoots of that kind of edge, added up. `doors` and `errors` are
+// each none in an entry from before they were kept.
 pub data Entry {
   ride: RideNumber,
   shown: ShownArea,
@@ -25,6 +26,7 @@ pub data Entry {
   cutting: Total,
   clear: Total,
   doors: Look?,
+  errors: Errors? = none,
 }
 
 pub Entry is Json
@@ -34,6 +36,7 @@ pub fn entry_for(played: Game) -> Entry {
 
   spec all = score.recalls(played)
   claim result.ride == played.ride.number and result.doors == played.look
+  claim result.errors == errors.made_in(played)
   claim result.shown == all.sum(recall => score.shown_area(recall))
   claim result.imagined == all.sum(recall => score.imagined_area(recall))
   claim result.lost == all.sum(recall => score.lost_area(recall))
@@ -50,6 +53,7 @@ pub fn entry_for(played: Game) -> Entry {
     cutting: comparison.group(recalls, :cutting).total(),
     clear: comparison.group(recalls, :clear).total(),
     doors: played.look,
+    errors: errors.made_in(played),
   }
 }
 
