@@ -128,6 +128,16 @@ fn set_frame(tab: BrowserTab, wanted: Rect) {
 // How far outside the truth the left, top, right and bottom edges are put, on each floor.
 pub const mixed_errors = [[32, 10, 5, -6], [-8, 0, 20, 14], [12, 9, -40, 3], [25, -4, 18, 2]]
 
+// Those errors on ride 1 at 2 seconds.
+pub const lee_line = "1,2,32,10,5,-6,-8,0,20,14,12,9,-40,3,25,-4,18,2,Lee, Ann"
+
+// Returns what's on the clipboard afterward.
+pub fn hand_in(tab: BrowserTab, name: Str) -> Text? {
+  tab.type("Your name", name)
+  tab.click("Copy my result")
+  tab.copied()
+}
+
 pub fn every_edge(error: Int) -> [[Int; 4]; 4] { [[error; 4]; 4] }
 
 // Plays a ride from the lobby to the reveal.

@@ -23,6 +23,14 @@ h1 em { color: var(--brass); }
 .settings label { margin-bottom: 0.35rem; font-weight: inherit; }
 .setting { display: grid; gap: 0.5rem; }
 
+/* The offer to hand in makes the controls tall. That mustn't push the words or the elevator down. */
+.glimpses:has(#seen-warning) {
+  grid-template-rows: none;
+
+  .shaft { align-self: start; }
+  .controls { row-gap: 0.9rem; }
+}
+
 @media (max-width: 760px) {
   .glimpses {
     grid-template: "words" auto "shaft" auto "controls" auto / minmax(0, min(32rem, 100dvh - 2rem));

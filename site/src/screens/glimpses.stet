@@ -11,6 +11,7 @@ import ../rules/rect { Rect }
 import ../rules/ride { floors }
 import ../rules/things { Thing }
 import ../session
+import ./hand_in { HandIn }
 
 // In the lobby, the doors stand open on a kitchen that's never tested.
 const sample_view = Rect.sized(122, 34, 372, 279)
@@ -123,6 +124,7 @@ view Controls() {
         "Bell"
       </label>
     </div>
+    if @is_warned { <HandIn/> }
   </div>
 }
 

@@ -4,6 +4,7 @@ import ../rules/score
 import ../rules/wording
 import ../session
 import ./edge_chart { EdgeChart }
+import ./hand_in { HandIn }
 import ./history { History }
 import ./kitchens { Kitchens }
 import ./what_next { WhatNext }
@@ -25,6 +26,7 @@ pub view Reveal() {
     </header>
     <Kitchens recalls={@recalls}/>
     <EdgeChart recalls={@recalls}/>
+    <HandIn/>
     <WhatNext/>
     <History/>
   </main>
