@@ -3,6 +3,28 @@ import ./game { Game }
 import ./rect { Rect, Side }
 import ./ride { Ride, RideNumber }
 import ./stop { Stop }
+import ./view { Pattern }
+
+// A result with the same error on every cutting edge, and another on every clear one.
+pub fn line_for(name: Str, cutting: Int, clear: Int, ride: RideNumber = 1, seconds: Int = 2) -> Text {
+  patterns = if ride == 1 { first_patterns } else { Ride(ride).stops.map(stop => stop.pattern) }
+  errors = patterns.flat_map(pattern => {
+    Side.all.map(side => if pattern.kind_of(side) == :cutting { "{cutting}" } else { "{clear}" })
+  })
+
+  "{ride},{seconds},{errors.join(",")},{name}"
+}
+
+const first_patterns: List<Pattern> =
+  [:top_and_bottom, :right_and_bottom, :left_and_top, :left_and_right]
+
+pub fn nine_lines() -> List<Text> {
+  [
+    line_for("Ann", 12, 4), line_for("Bo", 6, 2), line_for("Cy", 9, -1), line_for("Di", 3, 3),
+    line_for("Ed", 8, 0), line_for("Flo", 5, 1), line_for("Gus", 2, -1), line_for("Hal", 7, 3),
+    line_for("Ivy", -40, -40),
+  ]
+}
 
 // Plays a ride to its end, with `answer` choosing each frame.
 pub fn finished_game(number: RideNumber, answer: fn(Stop) -> Rect) -> Game {
