@@ -2,6 +2,7 @@ import router
 import widgets/dialog
 import ./chime { Speaker, WebAudio }
 import ./elevator
+import ./screens/class_page { ClassPage }
 import ./screens/framing { Framing }
 import ./screens/glimpses { Glimpses }
 import ./screens/results { Reveal }
@@ -31,7 +32,9 @@ view Page() {
   live floor = session.current.answers.size + 1
 
   <div class="dark building">
-    if session.current.being_framed() is some(stop) {
+    if router.query("class") is not none {
+      <ClassPage/>
+    } else if session.current.being_framed() is some(stop) {
       <Framing key={@floor} stop={stop} floor={@floor}/>
     } else if session.current.phase == :finished {
       <Reveal/>

@@ -24,6 +24,19 @@ pub fn open_ride(number: Int) -> BrowserTab {
   tab
 }
 
+pub fn open_class(lines: [Text]) -> BrowserTab {
+  tab = open_blank_tab()
+  tab.visit("/?class")
+  paste(tab, lines)
+  tab
+}
+
+// Replaces what's in the class page's box.
+pub fn paste(tab: BrowserTab, lines: [Text]) {
+  tab.type(css("textarea"), "")
+  tab.paste(css("textarea"), lines.join("\n"))
+}
+
 // As the first version of the page saved it.
 pub const old_logbook =
   `{"entries":[{"ride":77,"shown":80000,"imagined":4000,"lost":12000,"cutting":-24,"clear":-80}]}`

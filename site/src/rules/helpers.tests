@@ -2,6 +2,7 @@
 import ./game { Game }
 import ./rect { Rect, Side }
 import ./ride { Ride, RideNumber }
+import ./roll { KnownRides, Roll }
 import ./stop { Stop }
 import ./view { Pattern }
 
@@ -17,6 +18,11 @@ pub fn line_for(name: Str, cutting: Int, clear: Int, ride: RideNumber = 1, secon
 
 const first_patterns: List<Pattern> =
   [:top_and_bottom, :right_and_bottom, :left_and_top, :left_and_right]
+
+pub fn roll_from(box: Str) -> Roll? {
+  var rides = KnownRides()
+  roll.read_box(box, edit rides)
+}
 
 pub fn nine_lines() -> List<Text> {
   [

@@ -1,8 +1,7 @@
-import ./helpers { line_for }
-import ./roll
+import ./helpers { line_for, roll_from }
 
 fn pools_of(lines: [Text]) -> List<Pool> {
-  pools((roll.read_box(lines.join("\n")) else panic("it's over the limit")).people)
+  pools((roll_from(lines.join("\n")) else panic("it's over the limit")).people)
 }
 
 test "pools go by ride and then time, as numbers" {

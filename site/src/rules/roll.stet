@@ -1,6 +1,6 @@
 // Sorts a class's pasted lines into the people who count, and the lines that are left out.
 import ./person { Person }
-import ./result_line
+import ./result_line { Signed }
 import ./ride { Ride, RideNumber }
 
 pub const most_lines = 500
@@ -13,6 +13,8 @@ pub data LeftOut { key number: Int, line: Text, reason: Reason }
 pub type Roll { pub readonly people: List<Person>, pub readonly left_out: List<LeftOut> }
   claim has_nobody_twice(@people)
 
+pub fn Roll.empty() -> Roll { Roll { people: [], left_out: [] } }
+
 // A name counts at most once for a ride.
 spec fn has_nobody_twice(people: [Person]) -> Bool {
   every later in 0..people.size {
@@ -23,26 +25,32 @@ spec fn has_nobody_twice(people: [Person]) -> Bool {
   }
 }
 
+// Making a ride is too slow to do again at each key that's pressed in the box, so they're kept.
+pub type KnownRides { by_number: Map<RideNumber, Ride> }
+  claim every number, ride in @by_number { ride.number == number }
+
+pub fn KnownRides.new() -> KnownRides { KnownRides { by_number: Map() } }
+
+fn KnownRides.score(edit self, signed: Signed) -> Person? {
+  number = signed.result.ride
+  if not @by_number.has(number) { @by_number[number] = Ride(number) }
+  person.scored(signed, @by_number[number])
+}
+
 // This is none if there are too many different lines.
-pub fn read_box(box: Str) -> Roll? {
+pub fn read_box(box: Str, edit rides: KnownRides) -> Roll? {
   lines = box.lines().map(line => result_line.tidied(line))
   different = Set.of(lines.filter(line => not line.is_empty()))
   if different.size > most_lines { return none }
 
-  // Making a ride is slow, and a class has few of them.
-  var rides = Map<RideNumber, Ride>()
   var reasons = Map<Text, Reason>(), remaining = Map<Text, Person>()
   for line in different {
     match result_line.parse(line) {
       :not_in_form => reasons[line] = :not_in_form
       :too_far => reasons[line] = :impossible
-      :signed(signed) => {
-        number = signed.result.ride
-        if not rides.has(number) { rides[number] = Ride(number) }
-        match person.scored(signed, rides[number]) {
-          some(found) => remaining[line] = found
-          none => reasons[line] = :impossible
-        }
+      :signed(signed) => match rides.score(signed) {
+        some(found) => remaining[line] = found
+        none => reasons[line] = :impossible
       }
     }
   }

@@ -1,7 +1,10 @@
 import random
-import ./helpers { line_for }
+import ./helpers { line_for, roll_from }
 
-fn roll_of(lines: [Text]) -> Roll { read_box(lines.join("\n")) else panic("it's over the limit") }
+fn roll_of(lines: [Text]) -> Roll {
+  roll_from(lines.join("\n")) else panic("it's over the limit")
+}
+
 fn names(found: Roll) -> List<Text> { found.people.map(one => "{one.name}") }
 
 fn reasons_in(found: Roll) -> List<(Int, Reason)> {
@@ -11,7 +14,7 @@ fn reasons_in(found: Roll) -> List<(Int, Reason)> {
 expect line_for("Ann", 12, 4) == "1,2,4,12,4,12,4,4,12,12,12,12,4,4,12,4,12,4,Ann"
 
 test "blank lines are numbered and ignored, however lines end" {
-  found = read_box(["", " \u{a0}\t", "oops", line_for("Ann", 1, 1), ""].join(each("\n", "\r\n")))
+  found = roll_from(["", " \u{a0}\t", "oops", line_for("Ann", 1, 1), ""].join(each("\n", "\r\n")))
   expect found.map(it => (names(it), reasons_in(it))) == some((["Ann"], [(3, :not_in_form)]))
 }
 
@@ -34,7 +37,7 @@ test "the limit counts each different line once, whatever its spaces and whether
   found = roll_of(lines + [""] + lines.map(line => " {line.replace(",", " , ")} "))
   expect found.people.size == 499
   expect reasons_in(found) == [(500, :not_in_form), (1001, :not_in_form)]
-  expect read_box((lines + [each("Oops", line_for("p0", 1, 1))]).join("\n")) is none
+  expect roll_from((lines + [each("Oops", line_for("p0", 1, 1))]).join("\n")) is none
 }
 
 type Spelling = ann | loud_ann | bo
@@ -75,9 +78,7 @@ fn model_reason(one: Drawn, all: [Drawn]) -> Reason? {
 }
 
 fn results_in(found: Roll) -> List<Text> {
-  found.people
-    .map(one => result_line.Signed { result: one.result, name: one.name_key }.line())
-    .sorted()
+  found.people.map(one => Signed { result: one.result, name: one.name_key }.line()).sorted()
 }
 
 test "who counts matches a model, in any order and with any repeats" (

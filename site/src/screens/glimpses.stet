@@ -11,6 +11,7 @@ import ../rules/rect { Rect }
 import ../rules/ride { floors }
 import ../rules/things { Thing }
 import ../session
+import ./class_page { ClassLink }
 import ./hand_in { HandIn }
 
 // In the lobby, the doors stand open on a kitchen that's never tested.
@@ -125,6 +126,7 @@ view Controls() {
       </label>
     </div>
     if @is_warned { <HandIn/> }
+    if elevator.is_in_lobby { <ClassLink/> }
   </div>
 }
 

@@ -90,6 +90,6 @@ view Overall(average: Average) {
   </p>
 }
 
-view Length(cm: Int) {
+pub view Length(cm: Int) {
   <b class={wording.lean_of(cm).name}>{wording.signed_cm(cm)}</b>
 }

@@ -3,6 +3,7 @@ import ../rules/comparison
 import ../rules/score
 import ../rules/wording
 import ../session
+import ./class_page { ClassLink }
 import ./edge_chart { EdgeChart }
 import ./hand_in { HandIn }
 import ./history { History }
@@ -26,7 +27,7 @@ pub view Reveal() {
     </header>
     <Kitchens recalls={@recalls}/>
     <EdgeChart recalls={@recalls}/>
-    <HandIn/>
+    <div class="for-a-class"><HandIn/><ClassLink/></div>
     <WhatNext/>
     <History/>
   </main>

@@ -1,0 +1,63 @@
+// The figures of the people who took one ride at one time.
+import fields
+import extra/data_table
+import ../rules/person { Person }
+import ../rules/pool { Measure, Pool }
+import ../rules/score
+import ../rules/wording
+import ./history { Length }
+import ./shows_of_hands { ShowsOfHands }
+
+pub view ClassPool(pool: Pool) {
+  live title = "Ride {pool.ride} at {pool.doors.title}"
+
+  <section class="pool" aria-label={@title}>
+    <h2>"{@title}: {pool.people.size.with_noun("person", "people")}"</h2>
+    <div class="middles">
+      for measure in Measure.all {
+        <p class="middle">{measure.title} " " <Length cm={pool.middle(measure)}/></p>
+      }
+    </div>
+    <ShowsOfHands shows={pool.shows()} counted="people"/>
+    <People people={pool.people} label="The people on {@title}"/>
+  </section>
+}
+
+// Everyone in a pool was shown the same area, so sorting by areas sorts by shares.
+data Row { name: Text, shown: Int, imagined: Int, lost: Int, cutting: Int, clear: Int }
+Row is fields.Fields
+
+fn row_for(one: Person) -> Row {
+  Row {
+    name: one.name,
+    shown: one.areas.shown,
+    imagined: one.areas.imagined,
+    lost: one.areas.lost,
+    cutting: score.divide_rounded(one.totals.cutting, Measure.cutting.edges),
+    clear: score.divide_rounded(one.totals.clear, Measure.clear.edges),
+  }
+}
+
+view People(people: List<Person>, label: Str) {
+  live rows = people.map(row_for)
+  live columns = [
+    data_table.column("name", "Name", cell_class: "wrap"),
+    data_table.column("imagined", "Imagined", numeric: true),
+    data_table.column("lost", "Lost", numeric: true),
+    data_table.column("cutting", "Cutting edges", numeric: true),
+    data_table.column("clear", "Clear edges", numeric: true),
+  ]
+  live table = data_table.table(@rows, row => row.name, @columns, default_sort: "name", is_paged: false)
+
+  <data_table.Table table={@table} label={label} style.max-height="80dvh">
+    view cell(row, field) {
+      match field {
+        "imagined" => "{wording.percent(row.imagined, row.shown)}"
+        "lost" => "{wording.percent(row.lost, row.shown)}"
+        "cutting" => <Length cm={row.cutting}/>
+        "clear" => <Length cm={row.clear}/>
+        else => "{row.name}"
+      }
+    }
+  </data_table.Table>
+}
