@@ -18,6 +18,7 @@ h2 { font-size: 1.4em; }
 a { color: var(--brass); overflow-wrap: anywhere; }
 
 label { grid-template-columns: minmax(0, 1fr); font-size: 1em; }
+small { font-size: 0.85em; }
 textarea { field-sizing: fixed; width: 100%; height: 12em; max-height: none; font-family: var(--font-mono, monospace); white-space: pre; }
 
 .tally { color: var(--foreground); font-size: 1.1em; }

@@ -146,3 +146,16 @@ test "five hundred different lines are pooled, and one more pools nothing" {
     == "The limit is 500 different lines. The box has more, so nothing is pooled."
   expect tab.count(css(".pool, .left-out")) == 0
 }
+
+test "nothing is cut off on a phone or a projector, even the longest name" {
+  set_time_limit(120s)
+  long_name = "Wolfeschlegelsteinhausenberger"
+  tab = open_class(nine_lines() + [line_for(long_name, 20, -1), "x".repeat(400)])
+  for (width, height) in [(320, 640), (390, 740), (740, 360), (1024, 768), (1920, 1080)] {
+    tab.resize(width, height)
+    expect not tab.overflows_horizontally(css("html"))
+    expect not tab.overflows_horizontally(css("td", text: long_name))
+    table = tab.bounding_box(css("table"))
+    expect table.x + table.width <= F64(width)
+  }
+}

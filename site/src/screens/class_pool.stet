@@ -1,23 +1,27 @@
 // The figures of the people who took one ride at one time.
 import fields
 import extra/data_table
+import ../rules/dots
 import ../rules/person { Person }
 import ../rules/pool { Measure, Pool }
 import ../rules/score
 import ../rules/wording
+import ./dot_chart { DotChart }
 import ./history { Length }
 import ./shows_of_hands { ShowsOfHands }
 
 pub view ClassPool(pool: Pool) {
   live title = "Ride {pool.ride} at {pool.doors.title}"
+  live reach = dots.reach(pool)
 
   <section class="pool" aria-label={@title}>
     <h2>"{@title}: {pool.people.size.with_noun("person", "people")}"</h2>
     <div class="middles">
-      for measure in Measure.all {
-        <p class="middle">{measure.title} " " <Length cm={pool.middle(measure)}/></p>
-      }
+      for measure in Measure.all { <DotChart pool={pool} measure={measure} reach={@reach}/> }
     </div>
+    <p class="explained">
+      "Each dot is one person’s average. The figure and the dotted line are the class’s middle, or median."
+    </p>
     <ShowsOfHands shows={pool.shows()} counted="people"/>
     <People people={pool.people} label="The people on {@title}"/>
   </section>
@@ -44,12 +48,12 @@ view People(people: List<Person>, label: Str) {
     data_table.column("name", "Name", cell_class: "wrap"),
     data_table.column("imagined", "Imagined", numeric: true),
     data_table.column("lost", "Lost", numeric: true),
-    data_table.column("cutting", "Cutting edges", numeric: true),
-    data_table.column("clear", "Clear edges", numeric: true),
+    data_table.column("cutting", "Cutting", numeric: true),
+    data_table.column("clear", "Clear", numeric: true),
   ]
   live table = data_table.table(@rows, row => row.name, @columns, default_sort: "name", is_paged: false)
 
-  <data_table.Table table={@table} label={label} style.max-height="80dvh">
+  <data_table.Table table={@table} label={label} cards={false} style.max-height="80dvh">
     view cell(row, field) {
       match field {
         "imagined" => "{wording.percent(row.imagined, row.shown)}"
