@@ -37,11 +37,15 @@ pub fn choose_look(choice: Look) { @current.choose_look(choice) }
 // Call this as the doors begin to open.
 pub fn start_glimpse() {
   if @current.attempt != :not_begun { return }
+  is_first_sight = see(@current.ride.number)
+  @current.begin(is_first_sight)
+}
 
+// Notes a ride as seen, and returns whether this is the first sight of it.
+pub fn see(number: RideNumber) -> Bool {
   // A tab that was frozen hasn't heard what the others saved.
   @saved.read_again()
-  is_first_sight = seen.add(@current.ride.number, @saved.value)
-  @current.begin(is_first_sight)
+  seen.add(number, @saved.value)
 }
 
 pub fn finish_glimpse() { @current.finish_glimpse() }

@@ -6,6 +6,7 @@ import ../rules/person { Person }
 import ../rules/pool { Measure, Pool }
 import ../rules/score
 import ../rules/wording
+import ./class_kitchens { ClassKitchens }
 import ./dot_chart { DotChart }
 import ./history { Length }
 import ./shows_of_hands { ShowsOfHands }
@@ -24,6 +25,7 @@ pub view ClassPool(pool: Pool) {
     </p>
     <ShowsOfHands shows={pool.shows()} counted="people"/>
     <People people={pool.people} label="The people on {@title}"/>
+    <ClassKitchens pool={pool}/>
   </section>
 }
 
