@@ -57,7 +57,7 @@ view Framed(floor: Int, stop: Stop, frames: List<Rect>) {
   live name = "Floor {floor}, the {stop.decor.name} kitchen"
 
   // In a large class each frame is faint, and they show where many agree.
-  live ink = (3.0 / F64(frames.size).sqrt()).clamp(0.2, 1.0)
+  live ink = (25.0 / F64(frames.size)).clamp(0.06, 0.9)
 
   <figure>
     <svg
