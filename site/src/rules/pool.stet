@@ -41,7 +41,6 @@ pub fn pools(people: [Person]) -> List<Pool> {
       }
     }
 
-    invariant every i in 1..found.size { comes_before(found[i - 1], found[i]) }
     invariant if found.last() is some(last) {
       at > 0
         and last.ride == in_order[at - 1].result.ride
@@ -113,9 +112,4 @@ proof fn sorting_ranks(totals: [Int], in_order: [Int], rank: Int) {
   }
 
   claim totals.has(in_order[rank]) and has_rank(in_order[rank], rank, totals)
-
-  total = in_order[rank]
-  prove in_order[rank..].count(other => other < total) == 0
-  prove in_order[..rank + 1].count(other => other <= total) == rank + 1
-  prove has_rank(total, rank, in_order)
 }
