@@ -1,6 +1,6 @@
 # What the Doors Showed
 
-A two-minute memory experiment. An elevator opens for a moment on each of four generated kitchens. Then you stand in each whole room, and drag four edges to frame exactly what you saw. The reveal tints what you imagined and what you lost, and compares the edges that cut through something with those that crossed bare wall.
+A two-minute memory experiment. An elevator opens for a moment on each of four generated kitchens. Then you stand in each whole room, and drag four edges to frame exactly what you saw. The reveal tints what you imagined and what you lost, and compares the edges that cut through something with those that crossed bare wall. A class can pool its results, to tell a lean from luck.
 
     stet run --watch          # serves it at http://127.0.0.1:8080
     stet test --scripts       # needs Node 22.15 or later, and Chromium
@@ -48,7 +48,8 @@ It's written in Stet, whose pages are experimental. It has only been tried in Ch
   3. It clashes. Among the remaining lines, those with the same ride and name, ignoring capitals, count once if their times and errors agree, under the spelling that came first. Otherwise all are left out.
 - The rest are grouped by ride and then time, smallest first, and nothing pooled mixes times. A group has a table of each person's figures, which are those that her reveal gave.
 - A group's middle figures are for all edges, cutting edges, clear edges, and cutting minus clear. Each is the median of people's unrounded averages, halfway between the middle two for an even number, and then rounded. Its chart has a dot for every person.
-- No kitchen is drawn until its group's "Show the kitchens" is pressed. That makes the ride seen in this browser.
+- No kitchen is drawn until its group's "Show the kitchens" is pressed. That makes the ride seen in this browser. A try that's already under way in another tab stays the first or later one that it was.
+- Each different ride has to be generated to check its frames. In Chromium, 500 people on one ride took under a second, and 500 different rides held the page for 16 seconds, once.
 
 ### Lean or luck
 - Each group of a class has two shows of hands, which count people. So does each of the logbook's sentences, which count rides, old entries included.
@@ -61,7 +62,7 @@ Shared links depend on these, so leave them as they are.
 - A cut through the end of a shelf is still a cut.
 
 ## The rules that it keeps
-These are proved for every call that returns. All but the last two are about the code in site/src/rules.
+These are proved for every call that returns. All but the last three are about the code in site/src/rules.
 
 | Rule | What's proved | Where |
 |-|-|-|
@@ -77,8 +78,15 @@ These are proved for every call that returns. All but the last two are about the
 | A ride is logged once, from its first try | An entry is added just when its game is a first try and its ride isn't there, and no other entry changes. A sight is the first just when the ride is neither seen nor logged, and then it's seen, with no other forgotten. That the page asks as the doors open, and saves the answer for other tabs, is only tested | logbook.stet, sightings.stet, game.stet |
 | An entry has its ride's time | No step changes a game's time once it has begun, and its entry has that time. That the doors stay open that long is only tested | game.stet, logbook.stet |
 | No average mixes times | There's one for each time that has entries, in the order 1, 2, 4 seconds, not recorded. Each counts and averages all the rides at its time, and no others | logbook.stet |
+| Only a first try is handed in | The game's own result is offered just when it's a finished first try that wasn't kept out of the logbook. Any other result has the time and errors of the ride's entry. That the page copies what's offered is only tested | offer.stet, logbook.stet, errors.stet |
+| The class page agrees with the reveal | A real ride's errors are never refused as impossible, and give back its frames, areas and each kind's total. That a line reads back as it was written, and how the table rounds, are only tested | errors.stet, person.stet |
+| A name counts at most once for a ride | No two people who count share a ride and a name, as `unicode.name_key` compares them. Of the results that were read, one counts just when none with its ride and name has another time or other errors, so the same ones count in any order and with any repeats. Reading the box, its limit and the list of what's left out are only tested | roll.stet |
+| Nothing pooled mixes times | Each group has all the people with its ride and time, and no others. Everyone has a group, and they go by ride and then time | pool.stet |
+| A middle figure is the median | It's halfway between the two middle totals, over the number of edges, and is rounded once. The middle ones are defined by counting, so their order can't matter. Which totals and how many edges each figure is given is only tested | pool.stet |
+| A lean is told from luck by one rule | Each show of hands counts by the sign of unrounded totals, and the logbook's count all the rides at their time and no others. A side wins just when it's ahead and (its lead − 1)² is at least four times the two sides' sum, so never with a lead of five or less | hands.stet, logbook.stet |
 | The logbook is only cleared after a yes | It's cleared, and what was seen is forgotten, only once the dialog has been accepted. The only other steps that save anything are keeping a frame and noting a ride as seen. That the first just adds the ride's entry, and that the second leaves the logbook alone, is only tested. Stet's proofs about pages are experimental | app.stet |
-| A refused copy isn't taken for a success | The button is told that the link was written just when the clipboard said so. What it then says is only tested | what_next.stet |
+| Showing the kitchens doesn't write the logbook | Its button saves nothing except by noting a ride as seen. That this leaves the logbook alone, and that the rest of the class page saves nothing, is only tested | class_kitchens.stet |
+| A refused copy isn't taken for a success | A button is told that its link or line was written just when the clipboard said so. What it then says is only tested | what_next.stet |
 
 Views are found by trying them at random until one passes the check for both kinds of edge and room to err. So that rule is checked for every view, and the proof is that no view gets past the check. That the search ends is only tested. It ended for each of the 999,999 ride numbers when they were all run by hand, but the tests try only a sample.
 
@@ -109,13 +117,16 @@ Pictures are compared by the mean colors of patches that are 3 to 10 cm across, 
 - That the page asks before it's left just while a ride is under way.
 - Which try is logged, warned of and noted, against a model on drawn moves of two tabs.
 - Which time a link picks, and the time in the reveal and the copied link.
+- Which of a class's lines count and why the others don't, against a model on generated lines, shuffled and repeated.
+- Every figure, dot, frame and verdict of the class page, against figures worked out by hand. That reads its markup, and not its pixels.
+- That people with no lean win a show of hands less than once in twenty, for every class of up to 500.
 
 The tests' browser can't be listened to, made to refuse a copy or made to block storage, so the tests come as near as they can.
 
 | What's tested | What's left |
 |-|-|
 | The bell strikes once a floor while it's on, and never while it's off, as counted at the `Speaker` port | That a strike can be heard. Its Web Audio code is only run in Chromium, without a panic |
-| When the `Copier` port refuses, the page says so and shows the whole link | That a real browser's refusal makes Stet's `Clipboard.write` give false |
+| When the `Copier` port refuses, the page says so and shows the whole link or line | That a real browser's refusal makes Stet's `Clipboard.write` give false |
 | With storage full, a ride plays to its reveal | Blocked storage, which Stet gives the page as empty and full |
 
 No test says that a kettle looks like a kettle.
@@ -125,9 +136,9 @@ Eight edges of each kind make a demonstration, and not a study. The two kinds ar
 ## The code
 | In site/src | |
 |-|-|
-| rules/ | Kitchens, views, rides and scores, with no vars or views |
+| rules/ | Kitchens, views, rides, scores and pooling, with no vars or views |
 | art/ | The SVG drawings |
-| screens/ | The glimpses, the framing and the reveal |
+| screens/ | The glimpses, the framing, the reveal and the class page |
 | sight/ | The tests that read screenshots, and the small Node program that decodes those for them |
 | session.stet, seen.stet, elevator.stet, chime.stet | The page's state, the rides that it has seen, the doors' timing and the bell |
 
