@@ -7,7 +7,13 @@ import ./stop { Stop }
 import ./view { Pattern }
 
 // A result with the same error on every cutting edge, and another on every clear one.
-pub fn line_for(name: Str, cutting: Int, clear: Int, ride: RideNumber = 1, seconds: Int = 2) -> Text {
+pub fn line_for(
+  name: Str,
+  cutting: Int,
+  clear: Int,
+  ride: RideNumber = 1,
+  seconds: Int = 2,
+) -> Text {
   patterns = if ride == 1 { first_patterns } else { Ride(ride).stops.map(stop => stop.pattern) }
   errors = patterns.flat_map(pattern => {
     Side.all.map(side => if pattern.kind_of(side) == :cutting { "{cutting}" } else { "{clear}" })
@@ -16,8 +22,9 @@ pub fn line_for(name: Str, cutting: Int, clear: Int, ride: RideNumber = 1, secon
   "{ride},{seconds},{errors.join(",")},{name}"
 }
 
-const first_patterns: List<Pattern> =
-  [:top_and_bottom, :right_and_bottom, :left_and_top, :left_and_right]
+const first_patterns: List<Pattern> = [
+  :top_and_bottom, :right_and_bottom, :left_and_top, :left_and_right,
+]
 
 pub fn roll_from(box: Str) -> Roll? {
   var rides = KnownRides()

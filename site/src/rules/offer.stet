@@ -25,7 +25,9 @@ pub fn for_game(played: Game, is_repeat: Bool, entries: [Entry]) -> Offer {
 
   claim (result == :none_logged) == (not is_own and every entry in entries { entry.ride != number })
   claim if result == :logged_too_early {
-    any entry in entries { entry.ride == number and (entry.errors is none or entry.doors is none) }
+    any entry in entries {
+      entry.ride == number and (entry.errors is none or entry.doors is none)
+    }
   }
 
   ride = played.ride.number

@@ -18,7 +18,9 @@ pub view ClassPool(pool: Pool) {
   <section class="pool" aria-label={@title}>
     <h2>"{@title}: {pool.people.size.with_noun("person", "people")}"</h2>
     <div class="middles">
-      for measure in Measure.all { <DotChart pool={pool} measure={measure} reach={@reach}/> }
+      for measure in Measure.all {
+        <DotChart pool={pool} measure={measure} reach={@reach}/>
+      }
     </div>
     <p class="explained">
       "Each dot is one person’s average. The figure and the dotted line are the class’s middle, or median."
@@ -53,7 +55,8 @@ view People(people: List<Person>, label: Str) {
     data_table.column("cutting", "Cutting", numeric: true),
     data_table.column("clear", "Clear", numeric: true),
   ]
-  live table = data_table.table(@rows, row => row.name, @columns, default_sort: "name", is_paged: false)
+  live table =
+    data_table.table(@rows, row => row.name, @columns, default_sort: "name", is_paged: false)
 
   <data_table.Table table={@table} label={label} cards={false} style.max-height="80dvh">
     view cell(row, field) {
