@@ -16,14 +16,22 @@ It's written in Stet, whose pages are experimental. It has only been tried in Ch
 - Drag an edge, or Tab to it and use the arrow keys, with Shift for long steps. Escape undoes a drag that's under way.
 - Lengths are centimeters on the kitchen's wall. "Imagined" and "lost" are shares of the area that was shown. Whether you lean wide or tight is judged by your edges, since areas favor wide frames.
 - A link such as `?ride=1234` gives a friend the same kitchens, for as long as the generator isn't changed.
-- Finished rides go in a logbook in your browser, which is shown once it has two. A ride that's under way isn't saved, so the browser asks before it reloads or leaves the page, and the ride then starts over.
+- Finished rides go in a logbook in your browser, which a reveal shows whenever it has an entry. A ride that's under way isn't saved, so the browser asks before it reloads or leaves the page, and the ride then starts over.
 
 ### Second looks
-- A ride is seen once the doors begin to open on its first kitchen, once the class page shows its kitchens, or if it's in the logbook. Visiting the lobby doesn't count.
+- A ride is seen once the doors begin to open on its first kitchen, once the class page shows its kitchens, or if it's in the logbook or was removed from it. Visiting the lobby doesn't count.
 - Only the try in which this browser first saw a ride is logged. That holds across reloads, closed tabs and two tabs at once, whichever finishes first.
 - A later try is played and revealed in full. The lobby warns that it won't be logged, and the reveal says that it wasn't.
 - Clearing the logbook forgets what was seen. A try that's under way in another tab stays the first or later one that it was, and its ride is still logged at most once.
 - **The page can't know what was seen where it couldn't save, or in another browser.** With storage full or blocked, a ride still plays to its reveal. Browsers also have no lock on this storage, so if two tabs open their doors within a few milliseconds, both may count as first, and the one that finishes sooner is logged.
+
+### Removing a ride
+- Each of the logbook's rows has a "Remove" button, for the mouse, touch and keys. It asks first, giving the row's name and its doors' time. The question says that this can't be undone, and to remove a ride because it was spoiled, and never for its result. Declining, or Escape, changes nothing.
+- Only the chosen ride goes, however the table is sorted, and whatever another tab saved while the question was open. Every other entry stays as it was. If the entry is no longer there, a yes removes nothing. An entry is known by all that it holds, so if another tab has cleared the logbook and logged that ride again with another result, the new entry stays.
+- The row goes from every tab, and for good. The rest keep their order and the chosen sort, and are numbered afresh from "Ride 1", oldest first. The sentences and shows of hands are theirs alone, and the focus stays in the logbook's part of the page.
+- **A removed ride is still seen,** so it can't be ridden again for a better entry. A later try at it has nothing to hand in.
+- The ride that was just finished can be removed. Its reveal keeps its figures and pictures, and still hands it in, as it does after clearing.
+- If the browser can't save the change, the page says so, as it does for clearing. The row is then gone only from this tab, and is back after a reload.
 
 ### The doors' time
 - A copied link has the time that its ride was played at, as in `?ride=1234&doors=4`.
