@@ -1,4 +1,4 @@
-// The logbook, which is shown once there's more than one ride in it.
+// The logbook, which is shown whenever there's a ride in it.
 import fields
 import extra/data_table
 import widgets/dialog
@@ -30,7 +30,7 @@ pub view History() {
     if session.is_repeat {
       <p class="note">"You’d seen this ride before, so this try isn’t in your logbook."</p>
     }
-    if session.entries.size > 1 {
+    if not session.entries.is_empty() {
       <Rides entries={session.entries}/>
     } else {
       <p class="note">

@@ -30,6 +30,17 @@ test "the logbook lists the newest ride first, and averages over those with one 
   expect tab.texts(css(".overall")) == [sentence("2 rides at 1 second", "+5 cm", "−6 cm")]
 }
 
+test "a lone ride has a logbook, and a reveal with no entry says how to start one" {
+  set_time_limit(120s)
+  tab = open_ride(1)
+  play_ride(tab, 1, mixed_errors)
+  expect tab.texts(css(".rides td:first-child")) == ["Ride 1"]
+  expect not tab.has_text(css(".history"), "Ride again to start a logbook")
+  tab.store(:local, "logbook", none)
+  expect not tab.is_visible("Your logbook")
+  expect tab.has_text(css(".history"), "Ride again to start a logbook")
+}
+
 test "each time has its own sentence, and an old entry keeps its figures" {
   set_time_limit(5m)
   tab = open_blank_tab()
@@ -140,7 +151,8 @@ test "the focus stays where the logbook was, once it's cleared" {
 
 test "a damaged logbook doesn't spoil the reveal" {
   tab = tab_with_logbook(each("[1,", old_logbook.replace("80000", "0")))
-  expect tab.has_text(css("h1"), "added 23%") and tab.has_text(css(".history"), "start a logbook")
+  expect tab.has_text(css("h1"), "added 23%")
+  expect tab.texts(css(".overall")) == [sentence("1 ride at 1 second", "+13 cm", "−1 cm")]
 }
 
 test "a full disk doesn't spoil the reveal" {
