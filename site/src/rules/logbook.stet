@@ -152,3 +152,24 @@ pub fn Logbook.record(edit self, played: Game) -> Bool {
   @entries.push(entry_for(played))
   true
 }
+
+// Returns whether the entry was there. It goes by the whole entry, since another tab may have moved
+// it, or cleared the logbook and logged the same ride again.
+pub fn Logbook.remove(edit self, chosen: Entry) -> Bool {
+  spec earlier = old @entries
+  claim result == earlier.has(chosen)
+  claim if result {
+    any at in 0..earlier.size {
+      earlier[at] == chosen and @entries == earlier[..at] + earlier[at + 1..]
+    }
+  } else {
+    identical(self, old self)
+  }
+
+  // No other ride is ever lost.
+  claim every entry in earlier { entry.ride == chosen.ride or @entries.has(entry) }
+
+  at = @entries.find(chosen) else return false
+  @entries.remove(at)
+  true
+}

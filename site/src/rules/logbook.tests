@@ -33,3 +33,21 @@ test "the averages come in the order 1, 2, 4 seconds and not recorded, however t
   ]
   expect averages([]) == []
 }
+
+fn entry_of(ride: RideNumber, cutting: Total = 0) -> Entry {
+  Entry { ride, shown: 1, imagined: 0, lost: 0, cutting, clear: 0, doors: none }
+}
+
+test "removing an entry leaves the others in their order, though their figures are the same" {
+  (ride, left) = each((9, [3, 7, 5]), (3, [9, 7, 5]), (5, [9, 3, 7]))
+  var book = Logbook { entries: [entry_of(9), entry_of(3), entry_of(7), entry_of(5)] }
+  expect book.remove(entry_of(ride))
+  expect not book.remove(entry_of(ride))
+  expect book.entries == left.map(number => entry_of(number))
+}
+
+test "a ride that was logged again, with another result, isn't the entry that was chosen" {
+  var book = Logbook { entries: [entry_of(9, cutting: 8)] }
+  expect not book.remove(entry_of(9))
+  expect book.entries == [entry_of(9, cutting: 8)]
+}
