@@ -13,10 +13,18 @@ import ./session
 with Copier = BrowserCopier {}
 with Speaker = WebAudio {}
 
-// The logbook is only cleared after a yes, and nothing else but keeping a frame writes to it.
-// `seen.add` has a slot of its own.
+// The logbook is only cleared after a yes, and an entry is only removed after a yes to the question
+// about that entry. Nothing else but keeping a frame writes to it. `seen.add` has a slot of its
+// own.
 claim before session.clear_logbook() { dialog.confirm returned true }
-claim never uses Storage.set except [session.clear_logbook, session.keep_frame, seen.add]
+claim before session.remove_entry(chosen) { session.confirm_removal(entry: chosen) returned true }
+
+claim never uses Storage.set except [
+  session.clear_logbook,
+  session.remove_entry,
+  session.keep_frame,
+  seen.add,
+]
 
 // What was seen is only forgotten along with the logbook.
 claim never uses seen.forget_all except [session.clear_logbook]

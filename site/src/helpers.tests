@@ -46,6 +46,10 @@ pub fn logged(tab: BrowserTab) -> List<Entry> {
   json.decode<Logbook>(tab.stored(:local, "logbook") else return []).entries
 }
 
+pub fn sentence(rides: Str, cutting: Str, clear: Str) -> Text {
+  "Over {rides}, your edges averaged {cutting} where they cut through something, and {clear} where they crossed bare wall."
+}
+
 // Each show of hands as its three counts and its verdict, as in "5 0 0 That could be luck."
 pub fn hands_shown(tab: BrowserTab, within: Str) -> List<Text> {
   tab.texts(css("{within} .counts b, {within} .verdict")).chunks(4).map(parts => parts.join(" "))
@@ -165,6 +169,16 @@ pub fn play_ride(tab: BrowserTab, number: Int, errors: [[Int; 4]], doors: Look =
       bottom: shown.bottom + error[3],
     })
 
+    keep_frame(tab)
+  }
+}
+
+// Follows a ride's link, and plays it by the mouse with every edge `error` cm too wide.
+pub fn take_ride(tab: BrowserTab, number: Int, error: Int, doors: Look = :usual) {
+  follow_link(tab, "/?ride={number}")
+  reach_framing(tab, doors: doors)
+  for stop in Ride(number).stops {
+    drag_frame(tab, stop.shown.grown(error))
     keep_frame(tab)
   }
 }

@@ -3,7 +3,7 @@ import router
 import storage
 import widgets/dialog
 import ./rules/game { Game }
-import ./rules/logbook { Logbook }
+import ./rules/logbook { Entry, Logbook }
 import ./rules/look { Look }
 import ./rules/rect { Side }
 import ./rules/ride { Ride, RideNumber }
@@ -60,6 +60,29 @@ pub fn keep_frame() {
     @is_repeat = not @saved.change(it => it.record(played))
   }
 }
+
+// `name` is what the entry's row is called now. Another tab may renumber the rows before the answer
+// comes, so it's the entry that's kept hold of.
+pub action ask_to_remove(entry: Entry, name: Text) {
+  skip if running
+
+  if await confirm_removal(entry, name) { remove_entry(entry) }
+}
+
+pub fn confirm_removal(entry: Entry, name: Str) -> Bool {
+  claim result == (dialog.confirm returned true)
+
+  time = if entry.doors is some(look) { "at {look.title}" } else { "whose time was not recorded" }
+  await dialog.confirm(
+    "Remove {name}, {time}?",
+    detail: "This can’t be undone. Remove a ride because it was spoiled, and never for its result.",
+    accept: "Remove it",
+    decline: "Keep it",
+    is_destructive: true,
+  )
+}
+
+pub fn remove_entry(entry: Entry) { _ = @saved.change(it => it.remove(entry)) }
 
 pub action ask_to_clear_logbook() {
   skip if running

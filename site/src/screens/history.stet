@@ -7,9 +7,12 @@ import ../rules/wording
 import ../session
 import ./shows_of_hands { ShowsOfHands }
 
-// The shares are in hundredths of a percent, so that the table sorts them as numbers.
-data Row { ride: Int, doors: Text, imagined: Int, lost: Int, cutting: Int, clear: Int }
+// `ride` is a row's place, which changes as others are removed, and `number` is its ride's own. The
+// shares are in hundredths of a percent, so that the table sorts them as numbers.
+data Row { ride: Int, number: Int, doors: Text, imagined: Int, lost: Int, cutting: Int, clear: Int }
 Row is fields.Fields
+
+fn Row.name(self) -> Text { "Ride {@ride}" }
 
 const whole_share = 10_000
 
@@ -17,6 +20,7 @@ fn row_for(position: Int, entry: Entry) -> Row {
   (cutting, clear) = logbook.means([entry])
   Row {
     ride: position + 1,
+    number: entry.ride,
     doors: entry.doors?.title else "not recorded",
     imagined: whole_share * entry.imagined / entry.shown,
     lost: whole_share * entry.lost / entry.shown,
@@ -50,9 +54,10 @@ view Rides(entries: List<Entry>) {
     data_table.column("lost", "Lost", width: 96, numeric: true),
     data_table.column("cutting", "Cutting edges", width: 144, numeric: true),
     data_table.column("clear", "Clear edges", width: 116, numeric: true),
+    data_table.actions_column("Remove", width: 100),
   ]
   live table =
-    data_table.table(@rows, row => "{row.ride}", @columns, default_sort: "-ride", is_paged: false)
+    data_table.table(@rows, row => "{row.number}", @columns, default_sort: "-ride", is_paged: false)
 
   <div class="rides">
     <h2>"Your logbook"</h2>
@@ -68,7 +73,14 @@ view Rides(entries: List<Entry>) {
           "lost" => "{wording.percent(row.lost, whole_share)}"
           "cutting" => <Length cm={row.cutting}/>
           "clear" => <Length cm={row.clear}/>
-          else => "Ride {row.ride}"
+          "actions" => <button
+            class="small"
+            aria-label="Remove {row.name()}"
+            on.click={session.ask_to_remove(entries[row.ride - 1], row.name())}
+          >
+            "Remove"
+          </button>
+          else => "{row.name()}"
         }
       }
     </data_table.Table>

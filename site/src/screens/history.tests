@@ -1,10 +1,9 @@
 import test_tabs { BrowserTab, css, open_blank_tab }
 import ../helpers {
-  drag_frame, follow_link, hands_shown, keep_frame, luck, wide_wins, mixed_errors, old_logbook,
-  open_ride, play_ride, reach_framing,
+  hands_shown, luck, wide_wins, mixed_errors, old_logbook, open_ride, play_ride, sentence,
+  take_ride,
 }
 import ../rules/look { Look }
-import ../rules/ride { Ride }
 
 with test_tabs
 
@@ -15,17 +14,13 @@ fn tab_with_logbook(saved: Str) -> BrowserTab {
   tab
 }
 
-fn sentence(rides: Str, cutting: Str, clear: Str) -> Text {
-  "Over {rides}, your edges averaged {cutting} where they cut through something, and {clear} where they crossed bare wall."
-}
-
 // This ride's edges add up to 102 and −10 cm, so the sixteen of each kind add up to 78 and −90.
 test "the logbook lists the newest ride first, and averages over those with one time" {
   set_time_limit(120s)
   tab = tab_with_logbook(old_logbook.replace("-80", `-80,"doors":"1s"`))
   expect tab.texts(css(".rides tbody td")) == [
-    "Ride 2", "1 second", "23%", "9%", "+13 cm", "−1 cm", "Ride 1", "1 second", "5%", "15%",
-    "−3 cm", "−10 cm",
+    "Ride 2", "1 second", "23%", "9%", "+13 cm", "−1 cm", "Remove", "Ride 1", "1 second", "5%",
+    "15%", "−3 cm", "−10 cm", "Remove",
   ]
   expect tab.texts(css(".overall")) == [sentence("2 rides at 1 second", "+5 cm", "−6 cm")]
 }
@@ -46,12 +41,7 @@ test "each time has its own sentence, and an old entry keeps its figures" {
   tab = open_blank_tab()
   tab.store(:local, "logbook", old_logbook)
   for (number, doors, error) in [(3, Look.long, 20), (1, Look.usual, 10), (2, Look.usual, -5)] {
-    follow_link(tab, "/?ride={number}")
-    reach_framing(tab, doors: doors)
-    for stop in Ride(number).stops {
-      drag_frame(tab, stop.shown.grown(error))
-      keep_frame(tab)
-    }
+    take_ride(tab, number, error, doors: doors)
   }
 
   expect tab.texts(css(".overall")) == [
@@ -62,8 +52,8 @@ test "each time has its own sentence, and an old entry keeps its figures" {
   expect tab.texts(css(".rides th:nth-child(2)")) == ["Doors"]
   expect tab.texts(css(".rides td:nth-child(2)"))
     == ["2 seconds", "2 seconds", "4 seconds", "not recorded"]
-  expect tab.texts(css(".rides tbody td"))[18..]
-    == ["Ride 1", "not recorded", "5%", "15%", "−3 cm", "−10 cm"]
+  expect tab.texts(css(".rides tbody td"))[21..]
+    == ["Ride 1", "not recorded", "5%", "15%", "−3 cm", "−10 cm", "Remove"]
   tab.visit("/?ride=77")
   expect tab.is_visible(css("#seen-warning"))
 }
@@ -74,13 +64,7 @@ test "five rides that are too wide could be luck, and a sixth wins, apart from a
   tab.store(:local, "logbook", old_logbook)
   old_hands: List<Text> = ["0 1 0 {luck}", "1 0 0 {luck}"]
   for number in 1..=6 {
-    follow_link(tab, "/?ride={number}")
-    reach_framing(tab, doors: :usual)
-    for stop in Ride(number).stops {
-      drag_frame(tab, stop.shown.grown(10))
-      keep_frame(tab)
-    }
-
+    take_ride(tab, number, 10)
     verdict = if number < 6 { luck } else { wide_wins }
     expect hands_shown(tab, ".rides")
       == ["{number} 0 0 {verdict}", "0 0 {number} {luck}"] + old_hands

@@ -1,0 +1,120 @@
+// Removing one ride from the logbook.
+import test_tabs { BrowserTab, css, open_blank_tab, role }
+import ../helpers {
+  hands_shown, logged, luck, old_logbook, rect_drawn, sentence, take_ride, things_drawn, wide_wins,
+}
+
+with test_tabs
+
+fn play_the_three(tab: BrowserTab) {
+  for (number, error) in [(11, 10), (12, -20), (13, 4)] { take_ride(tab, number, error) }
+}
+
+fn the_three() -> BrowserTab {
+  tab = open_blank_tab()
+  play_the_three(tab)
+  tab
+}
+
+fn remove(tab: BrowserTab, name: Str) {
+  tab.click("Remove {name}")
+  tab.click("Remove it")
+}
+
+// Each row's name and its cutting edges, from the top.
+fn rows(tab: BrowserTab) -> List<Text> {
+  cells = tab.texts(css(".rides td:nth-child(1), .rides td:nth-child(5)"))
+  cells.chunks(2).map(parts => parts.join(" "))
+}
+
+fn has_one_sentence(tab: BrowserTab, rides: Str, average: Str) -> Bool {
+  tab.texts(css(".overall")) == [sentence("{rides} at 2 seconds", average, average)]
+}
+
+test "a removed ride leaves the rows, the sentence and the shows of hands, and stays gone" {
+  set_time_limit(5m)
+  tab = the_three()
+  three = logged(tab)
+  expect has_one_sentence(tab, "3 rides", "−2 cm")
+  expect hands_shown(tab, ".rides") == ["2 1 0 {luck}", "0 0 3 {luck}"]
+  remove(tab, "Ride 2")
+  expect rows(tab) == ["Ride 2 +4 cm", "Ride 1 +10 cm"] and logged(tab) == [three[0], three[2]]
+  expect has_one_sentence(tab, "2 rides", "+7 cm")
+  expect hands_shown(tab, ".rides") == ["2 0 0 {luck}", "0 0 2 {luck}"]
+  tab.close()
+  next = open_blank_tab()
+  take_ride(next, 14, 1)
+  expect has_one_sentence(next, "3 rides", "+5 cm")
+}
+
+test "the question names the row and its time, and declining it or Escape changes nothing" {
+  set_time_limit(5m)
+  tab = the_three()
+  saved = (tab.stored(:local, "logbook"), tab.stored(:local, "seen"))
+  for by_escape in [false, true] {
+    tab.click("Remove Ride 2")
+    expect tab.texts(css("dialog h2, dialog p")) == [
+      "Remove Ride 2, at 2 seconds?",
+      "This can’t be undone. Remove a ride because it was spoiled, and never for its result.",
+    ]
+    if by_escape { tab.press("escape") } else { tab.click("Keep it") }
+    expect rows(tab) == ["Ride 3 +4 cm", "Ride 2 −20 cm", "Ride 1 +10 cm"]
+    expect (tab.stored(:local, "logbook"), tab.stored(:local, "seen")) == saved
+    expect tab.is_focused("Remove Ride 2")
+  }
+}
+
+test "the chosen row goes from a sorted table, which stays sorted" {
+  set_time_limit(5m)
+  tab = the_three()
+  for _ in 0..2 { tab.click("Cutting edges") }
+  expect rows(tab) == ["Ride 1 +10 cm", "Ride 3 +4 cm", "Ride 2 −20 cm"]
+  remove(tab, "Ride 2")
+  expect rows(tab) == ["Ride 1 +10 cm", "Ride 2 +4 cm"]
+  expect tab.texts(css(`.rides th[aria-sort="descending"]`)) == ["Cutting edges"]
+}
+
+test "removing the ride that was just finished changes the verdict, and nothing of its reveal" {
+  set_time_limit(5m)
+  tab = open_blank_tab()
+  for number in 11..=16 { take_ride(tab, number, 10) }
+  expect hands_shown(tab, ".rides")[0] == "6 0 0 {wide_wins}"
+  above = css(".reveal > :not(.history)")
+  (words, things) = (tab.texts(above), things_drawn(tab, "figure"))
+  frame = rect_drawn(tab, "figure .answer")
+  remove(tab, "Ride 6")
+  expect hands_shown(tab, ".rides")[0] == "5 0 0 {luck}"
+  expect tab.has_text(css("header .lead"), "Your edges were 10 cm too wide on average")
+  expect tab.texts(above) == words and things_drawn(tab, "figure") == things
+  expect not things.is_empty() and rect_drawn(tab, "figure .answer") == frame
+}
+
+test "a time with no rides left loses its sentence, and the last ride takes the logbook with it" {
+  set_time_limit(5m)
+  tab = open_blank_tab()
+  take_ride(tab, 11, 10)
+  expect rows(tab) == ["Ride 1 +10 cm"]
+  take_ride(tab, 12, -20, doors: :long)
+  expect tab.count(css(".overall")) == 2
+  tab.click("Remove Ride 2")
+  expect tab.is_visible("Remove Ride 2, at 4 seconds?")
+  tab.click("Remove it")
+  expect has_one_sentence(tab, "1 ride", "+10 cm") and rows(tab) == ["Ride 1 +10 cm"]
+  remove(tab, "Ride 1")
+  expect tab.has_text(css(".history"), "Ride again to start a logbook") and logged(tab) == []
+  expect tab.is_focused(css(".history"))
+}
+
+test "the question says if a time wasn't recorded, and the page says if a removal can't be saved" {
+  set_time_limit(120s)
+  tab = open_blank_tab()
+  tab.store(:local, "logbook", old_logbook)
+  take_ride(tab, 11, 10)
+  saved = logged(tab)
+  tab.set_storage_full(true)
+  tab.click("Remove Ride 1")
+  expect tab.is_visible("Remove Ride 1, whose time was not recorded?")
+  tab.click("Remove it")
+  expect tab.has_text(role(:alert), "couldn't be saved")
+  expect rows(tab) == ["Ride 1 +10 cm"] and logged(tab) == saved
+}
