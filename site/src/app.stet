@@ -17,7 +17,10 @@ with Speaker = WebAudio {}
 // about that entry. Nothing else but keeping a frame writes to it. `seen.add` has a slot of its
 // own.
 claim before session.clear_logbook() { dialog.confirm returned true }
-claim before session.remove_entry(chosen) { session.confirm_removal(entry: chosen) returned true }
+
+claim before session.remove_entry(chosen) {
+  dialog.confirm returned true and session.confirm_removal(entry: chosen) returned true
+}
 
 claim never uses Storage.set except [
   session.clear_logbook,

@@ -70,8 +70,6 @@ pub action ask_to_remove(entry: Entry, name: Text) {
 }
 
 pub fn confirm_removal(entry: Entry, name: Str) -> Bool {
-  claim result == (dialog.confirm returned true)
-
   time = if entry.doors is some(look) { "at {look.title}" } else { "whose time was not recorded" }
   await dialog.confirm(
     "Remove {name}, {time}?",
@@ -82,7 +80,11 @@ pub fn confirm_removal(entry: Entry, name: Str) -> Bool {
   )
 }
 
-pub fn remove_entry(entry: Entry) { _ = @saved.change(it => it.remove(entry)) }
+// The ride has to stay seen, and an old entry may be the only record of that. It's noted second,
+// since the removal makes room for it.
+pub fn remove_entry(entry: Entry) {
+  if @saved.change(it => it.remove(entry)) { _ = seen.add(entry.ride, @saved.value) }
+}
 
 pub action ask_to_clear_logbook() {
   skip if running

@@ -1,6 +1,6 @@
 // The rides whose doors have opened in this browser, whether or not they were finished.
 import json { Json }
-import ./logbook { Logbook }
+import ./logbook { Entry, Logbook }
 import ./ride { RideNumber }
 
 pub data Sightings { rides: List<RideNumber> = [] }
@@ -23,4 +23,25 @@ pub fn Sightings.see(edit self, number: RideNumber, book: Logbook) -> Bool {
   if @has_seen(number, book) { return false }
   @rides.push(number)
   true
+}
+
+fn is_seen_after_removal(
+  seen: Sightings,
+  book: Logbook,
+  chosen: Entry,
+  number: RideNumber,
+) -> Bool {
+  var seen_after = seen, book_after = book
+  if book_after.remove(chosen) { _ = seen_after.see(chosen.ride, book_after) }
+  seen_after.has_seen(number, book_after)
+}
+
+// Removing an entry and then noting its ride leaves just the same rides seen, so a removal never
+// earns anyone a second first try.
+pub proof fn removal_forgets_nothing(seen: Sightings, book: Logbook, chosen: Entry) {
+  claim every number: RideNumber {
+    if is_seen_after_removal(seen, book, chosen, number) returns is_seen {
+      is_seen == seen.has_seen(number, book)
+    }
+  }
 }

@@ -118,3 +118,34 @@ test "the question says if a time wasn't recorded, and the page says if a remova
   expect tab.has_text(role(:alert), "couldn't be saved")
   expect rows(tab) == ["Ride 1 +10 cm"] and logged(tab) == saved
 }
+
+const lobby_warning = "You’ve seen this ride before, so it won’t go in your logbook."
+
+// Ride 77 is from before sightings were kept, so only its entry says that it was seen.
+test "a removed ride is still seen, so a second look isn't logged or handed in" {
+  set_time_limit(120s)
+  (name, number, left) = each(("Ride 1", 77, 11), ("Ride 2", 11, 77))
+  tab = open_blank_tab()
+  tab.store(:local, "logbook", old_logbook)
+  take_ride(tab, 11, 10)
+  remove(tab, name)
+  tab.visit("/?ride={number}")
+  expect tab.is_visible(lobby_warning)
+  take_ride(tab, number, 1)
+  expect logged(tab).map(entry => entry.ride) == [left]
+  expect tab.has_text(css(".offer"), "nothing to hand in")
+}
+
+test "a yes after another tab has cleared the logbook leaves the ride forgotten" {
+  set_time_limit(120s)
+  (first, second) = (open_blank_tab(), open_blank_tab())
+  take_ride(first, 11, 10)
+  first.click("Remove Ride 1")
+  take_ride(second, 12, -20)
+  second.click("Clear the logbook")
+  second.click("Clear it")
+  first.click("Remove it")
+  expect logged(first) == [] and first.is_focused(css(".history"))
+  first.visit("/?ride=11")
+  expect not first.is_visible(lobby_warning)
+}
