@@ -53,7 +53,7 @@ view Rides(entries: List<Entry>) {
     data_table.column("imagined", "Imagined", width: 108, numeric: true),
     data_table.column("lost", "Lost", width: 96, numeric: true),
     data_table.column("cutting", "Cutting edges", width: 144, numeric: true),
-    data_table.column("clear", "Clear edges", width: 116, numeric: true),
+    data_table.column("clear", "Clear edges", width: 136, numeric: true),
     data_table.actions_column("Remove", width: 100),
   ]
   live table =
@@ -65,7 +65,7 @@ view Rides(entries: List<Entry>) {
       <Overall average={average}/>
       <ShowsOfHands shows={logbook.shows_at(entries, average.doors)} counted="rides"/>
     }
-    <data_table.Table table={@table} label="Your rides" style.max-height="30rem">
+    <data_table.Table table={@table} label="Your rides" class="in-pane" style.max-height="30rem">
       view cell(row, field) {
         match field {
           "doors" => "{row.doors}"

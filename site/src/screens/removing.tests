@@ -1,8 +1,12 @@
 // Removing one ride from the logbook.
-import test_tabs { BrowserTab, css, open_blank_tab, role }
+import json
+import random
+import test_tabs { BrowserTab, css, open_blank_tab, role, wait }
 import ../helpers {
   hands_shown, logged, luck, old_logbook, rect_drawn, sentence, take_ride, things_drawn, wide_wins,
 }
+import ../rules/logbook { Entry, Logbook }
+import ../rules/ride { RideNumber }
 
 with test_tabs
 
@@ -148,4 +152,133 @@ test "a yes after another tab has cleared the logbook leaves the ride forgotten"
   expect logged(first) == [] and first.is_focused(css(".history"))
   first.visit("/?ride=11")
   expect not first.is_visible(lobby_warning)
+}
+
+test "a yes removes the ride that was asked about, or nothing, whatever another tab did meanwhile" {
+  set_time_limit(5m)
+  (removed_there, rows_left, rides, average) = each(
+    ("Ride 1", "Ride 2 +1 cm, Ride 1 +4 cm", "2 rides", "+3 cm"),
+    ("Ride 2", "Ride 3 +1 cm, Ride 2 +4 cm, Ride 1 +10 cm", "3 rides", "+5 cm"),
+  )
+  (first, second) = (the_three(), open_blank_tab())
+  first.click("Remove Ride 2")
+  take_ride(second, 14, 1)
+  remove(second, removed_there)
+  first.click("Remove it")
+  for tab in [first, second] {
+    expect rows(tab).join(", ") == rows_left and has_one_sentence(tab, rides, average)
+    expect has_focus_in_logbook(tab)
+  }
+}
+
+fn has_focus_in_logbook(tab: BrowserTab) -> Bool { tab.count(css(".history:focus-within")) == 1 }
+
+// Its edges are all as many centimeters too wide as its number.
+fn entry_of(ride: RideNumber) -> Entry {
+  Entry { ride, shown: 9, imagined: 1, lost: 0, cutting: 8 * ride, clear: 8 * ride, doors: :usual }
+}
+
+fn save(tab: BrowserTab, entries: List<Entry>, is_heard: Bool = true) {
+  tab.store(:local, "logbook", json.encode(Logbook { entries }), is_heard: is_heard)
+}
+
+test "whatever is saved behind the question, heard or not, a yes takes out just the chosen entry" {
+  set_time_limit(5m)
+  tab = open_blank_tab()
+  take_ride(tab, 11, 10)
+  tab.click("Cutting edges")
+  var rng = random.new(1)
+  for _ in 0..24 {
+    var drawn = List.filled_by(6, i => entry_of(i + 1))
+    rng.shuffle(edit drawn)
+    save(tab, drawn[..4])
+    at = rng.below(4)
+    tab.click("Remove Ride {at + 1}")
+
+    // Rides come and go, and one may be logged again with another result.
+    var meanwhile = drawn.filter(_ => rng.below(4) > 0)
+    for edit entry in meanwhile {
+      if rng.below(4) == 0 { entry.clear = -1 }
+    }
+
+    save(tab, meanwhile, is_heard: rng.below(2) == 0)
+    tab.click("Remove it")
+    left = meanwhile.filter(entry => entry != drawn[at])
+    expect logged(tab) == left and rows(tab).size == left.size and has_focus_in_logbook(tab)
+    wait(1s)
+  }
+}
+
+test "declining leaves the focus in the logbook, though another tab has removed the row" {
+  set_time_limit(120s)
+  tab = open_blank_tab()
+  take_ride(tab, 11, 10)
+  for left in [1, 0] {
+    save(tab, [entry_of(1), entry_of(2)])
+    tab.press_in("Remove Ride 2", "enter")
+    save(tab, List.filled(left, entry_of(1)))
+    tab.press("escape")
+    expect logged(tab).size == left and has_focus_in_logbook(tab)
+  }
+}
+
+test "on a phone, each Remove is in reach, and works by keys alone and by touch" {
+  set_time_limit(5m)
+  tab = open_blank_tab()
+  tab.resize(390, 800)
+  play_the_three(tab)
+  expect are_buttons_within(tab, 390)
+  for _ in 0..30 {
+    if not tab.is_focused("Remove Ride 1") { tab.press("tab") }
+  }
+
+  tab.press("enter")
+  expect tab.is_focused("Keep it")
+  tab.press("tab")
+  tab.press("enter")
+  expect has_one_sentence(tab, "2 rides", "−8 cm") and has_focus_in_logbook(tab)
+  tab.tap("Remove Ride 1")
+  tab.tap("Remove it")
+  expect rows(tab) == ["Ride 1 +4 cm"] and has_focus_in_logbook(tab)
+}
+
+fn are_buttons_within(tab: BrowserTab, width: Int) -> Bool {
+  not tab.overflows_horizontally(css("html, .rides td:last-child"))
+    and tab.bounding_boxes(css(".rides td button"))
+      .all(box => { box.x >= 0.0 and box.x + box.width <= F64(width) })
+}
+
+test "no window needs a sideways scroll to reach Remove" {
+  set_time_limit(120s)
+  tab = open_blank_tab()
+  take_ride(tab, 11, 10)
+  for width in [320, 660, 768, 840, 890, 928, 929, 1280] {
+    tab.resize(width, 800)
+    expect are_buttons_within(tab, width)
+  }
+}
+
+test "the keys reach the far end of a long logbook, whose rows are only drawn in view" {
+  set_time_limit(120s)
+  tab = open_blank_tab()
+  take_ride(tab, 11, 10)
+  entries = List.filled_by(60, i => entry_of(i + 1))
+  save(tab, entries)
+  tab.resize(each(390, 1280), 800)
+  tab.focus("Remove Ride 60")
+  for _ in 0..58 { tab.press("tab") }
+  tab.press("enter")
+  tab.press_in("Remove it", "enter")
+  expect logged(tab) == entries.filter(entry => entry.ride != 2) and has_focus_in_logbook(tab)
+}
+
+test "a removal keeps a ride that there had been no room to save" {
+  set_time_limit(120s)
+  tab = open_blank_tab()
+  save(tab, [entry_of(1), entry_of(2)])
+  tab.set_storage_full(true)
+  take_ride(tab, 11, 10)
+  tab.set_storage_full(false)
+  remove(tab, "Ride 1")
+  expect logged(tab).map(entry => entry.ride) == [2, 11]
 }
