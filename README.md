@@ -29,6 +29,7 @@ It's written in Stet, whose pages are experimental. It has only been tried in Ch
 - Each of the logbook's rows has a "Remove" button, for the mouse, touch and keys. It asks first, giving the row's name and its doors' time. The question says that this can't be undone, and to remove a ride because it was spoiled, and never for its result. Declining, or Escape, changes nothing.
 - Only the chosen ride goes, however the table is sorted, and whatever another tab saved while the question was open. Every other entry stays as it was. If the entry is no longer there, a yes removes nothing. An entry is known by all that it holds, so if another tab has cleared the logbook and logged that ride again with another result, the new entry stays.
 - The row goes from every tab, and for good. The rest keep their order and the chosen sort, and are numbered afresh from "Ride 1", oldest first. The sentences and shows of hands are theirs alone, and the focus stays in the logbook's part of the page.
+- No window needs a sideways scroll to reach Remove. The rows become cards in one that's too narrow for all the columns.
 - **A removed ride is still seen,** so it can't be ridden again for a better entry. A later try at it has nothing to hand in.
 - The ride that was just finished can be removed. Its reveal keeps its figures and pictures, and still hands it in, as it does after clearing.
 - If the browser can't save the change, the page says so, as it does for clearing. The row is then gone only from this tab, and is back after a reload.
@@ -70,7 +71,7 @@ Shared links depend on these, so leave them as they are.
 - A cut through the end of a shelf is still a cut.
 
 ## The rules that it keeps
-These are proved for every call that returns. All but the last three are about the code in site/src/rules.
+These are proved for every call that returns. All but the last four are about the code in site/src/rules.
 
 | Rule | What's proved | Where |
 |-|-|-|
@@ -84,6 +85,8 @@ These are proved for every call that returns. All but the last three are about t
 | The two kinds are compared fairly | Every edge is counted once, and each kind gets eight in a ride. An average is its edges' total over their number, to the nearest centimeter, with halves rounded away from zero | comparison.stet, logbook.stet |
 | The logbook agrees with the reveal | An entry has its ride's areas and each kind's total. Its averages are the chart's, and those over several rides count eight edges of a kind for each | logbook.stet |
 | A ride is logged once, from its first try | An entry is added just when its game is a first try and its ride isn't there, and no other entry changes. A sight is the first just when the ride is neither seen nor logged, and then it's seen, with no other forgotten. That the page asks as the doors open, and saves the answer for other tabs, is only tested | logbook.stet, sightings.stet, game.stet |
+| Only the chosen ride is removed | If the chosen entry is there, it alone goes, and the rest are unchanged and in order. Otherwise nothing changes. That a row's button chooses its own entry, and that this is done to the newest saved logbook, is only tested | logbook.stet |
+| A removed ride is still seen | Removing an entry and then noting its ride leaves just the same rides seen. That the page does both is only tested | sightings.stet |
 | An entry has its ride's time | No step changes a game's time once it has begun, and its entry has that time. That the doors stay open that long is only tested | game.stet, logbook.stet |
 | No average mixes times | There's one for each time that has entries, in the order 1, 2, 4 seconds, not recorded. Each counts and averages all the rides at its time, and no others | logbook.stet |
 | Only a first try is handed in | The game's own result is offered just when it's a finished first try that wasn't kept out of the logbook. Any other result has the time and errors of the ride's entry. That the page copies what's offered is only tested | offer.stet, logbook.stet, errors.stet |
@@ -92,7 +95,8 @@ These are proved for every call that returns. All but the last three are about t
 | Nothing pooled mixes times | Each group has all the people with its ride and time, and no others. Everyone has a group, and they go by ride and then time | pool.stet |
 | A middle figure is the median | It's halfway between the two middle totals, over the number of edges, and is rounded once. The middle ones are defined by counting, so their order can't matter. Which totals and how many edges each figure is given is only tested | pool.stet |
 | A lean is told from luck by one rule | Each show of hands counts by the sign of unrounded totals, and the logbook's count all the rides at their time and no others. A side wins just when it's ahead and (its lead − 1)² is at least four times the two sides' sum, so never with a lead of five or less | hands.stet, logbook.stet |
-| The logbook is only cleared after a yes | It's cleared, and what was seen is forgotten, only once the dialog has been accepted. The only other steps that save anything are keeping a frame and noting a ride as seen. That the first just adds the ride's entry, and that the second leaves the logbook alone, is only tested. Stet's proofs about pages are experimental | app.stet |
+| The logbook is only cleared after a yes | It's cleared, and what was seen is forgotten, only once the dialog has been accepted. The only other steps that save anything are keeping a frame, noting a ride as seen and removing an entry. That the first just adds the ride's entry, and that the second leaves the logbook alone, is only tested. Stet's proofs about pages are experimental | app.stet |
+| A ride is only removed after a yes | An entry is removed only once the question about that entry has been accepted. What the question says is only tested | app.stet |
 | Showing the kitchens doesn't write the logbook | Its button saves nothing except by noting a ride as seen. That this leaves the logbook alone, and that the rest of the class page saves nothing, is only tested | class_kitchens.stet |
 | A refused copy isn't taken for a success | A button is told that its link or line was written just when the clipboard said so. What it then says is only tested | what_next.stet |
 
@@ -124,6 +128,7 @@ Pictures are compared by the mean colors of patches that are 3 to 10 cm across, 
 - That kitchens are furnished sensibly, how long the doors stay open, the elevator's size in 63 windows, and the mouse, touch and keys.
 - That the page asks before it's left just while a ride is under way.
 - Which try is logged, warned of and noted, against a model on drawn moves of two tabs.
+- What a removal leaves, on drawn changes that another tab makes behind the question, and where the focus goes.
 - Which time a link picks, and the time in the reveal and the copied link.
 - Which of a class's lines count and why the others don't, against a model on generated lines, shuffled and repeated.
 - Every figure, dot, frame and verdict of the class page, against figures worked out by hand. That reads its markup, and not its pixels.
