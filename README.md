@@ -71,38 +71,63 @@ Shared links depend on these, so leave them as they are.
 - A cut through the end of a shelf is still a cut.
 
 ## The rules that it keeps
-These are proved for every call that returns. All but the last four are about the code in site/src/rules.
+The tables below say what's proved. For all of their rules, three things are only tested:
+- **What's drawn and written,** including percentages, sentences and questions, and that a thing that's cut isn't hidden behind another. The whole doorway isn't always on the screen: see the bug in REVIEWS.md.
+- **That the page uses each rule at the right moment, on the right data.** For example, it has to note a ride as seen when the doors open, remove the entry whose button was pressed, and copy the result that it offers.
+- **Saving,** so that a change lasts, reaches other tabs and keeps what they saved.
+
+The proofs also say nothing of a step that crashes or never ends.
+
+### Proved of a ride
+The files in this table and the next two are in site/src/rules.
 
 | Rule | What's proved | Where |
 |-|-|-|
-| Nothing moves between the glimpse and the test | No step of a game changes its ride, which holds every kitchen and view. Framing can't begin before all four glimpses, nor the reveal before all four answers. Each answer is scored against the kitchen that was being framed | game.stet, score.stet |
-| Each view has both kinds of edge | Two edges cut through something's solid part, and one of those things is a table, a shelf or a curtain. The other two lie on the wall and touch nothing | stop.stet, view.stet |
-| There's room to err on either side | A frame that's up to 40 cm wrong on every edge, outward or inward, is allowed. An edge goes as near as it's allowed to where it's put, and moves no other | stop.stet, frame.stet, game.stet |
-| The frame starts too wide and too tight equally often | In every ride, two frames start outside the view on all sides and two inside it. Each side is tried once as cutting and once as clear from each start, and the starting errors cancel out for each kind of edge | ride.stet, stop.stet |
-| The tints are exact | The imagined pieces cover just what was framed and not shown, and the lost pieces just the reverse, with nothing covered twice. The areas behind the percentages are the areas of those pieces | score.stet, rect.stet |
-| An edge's error has the right sign | It's the distance from the doorway's edge, and is positive if it lies outside. Something is tinted as imagined just when an edge is too wide, and as lost just when one is too tight | score.stet, rect.stet |
-| An edge is counted with the right kind | It's called cutting just when the doorway's edge cut something's solid part, and clear just when it touched nothing. A cutting edge has a thing to name, and names only what it cut | score.stet, stop.stet |
-| The two kinds are compared fairly | Every edge is counted once, and each kind gets eight in a ride. An average is its edges' total over their number, to the nearest centimeter, with halves rounded away from zero | comparison.stet, logbook.stet |
-| The logbook agrees with the reveal | An entry has its ride's areas and each kind's total. Its averages are the chart's, and those over several rides count eight edges of a kind for each | logbook.stet |
-| A ride is logged once, from its first try | An entry is added just when its game is a first try and its ride isn't there, and no other entry changes. A sight is the first just when the ride is neither seen nor logged, and then it's seen, with no other forgotten. That the page asks as the doors open, and saves the answer for other tabs, is only tested | logbook.stet, sightings.stet, game.stet |
-| Only the chosen ride is removed | If the chosen entry is there, it alone goes, and the rest are unchanged and in order. Otherwise nothing changes. That a row's button chooses its own entry, and that this is done to the newest saved logbook, is only tested | logbook.stet |
-| A removed ride is still seen | Removing an entry and then noting its ride leaves just the same rides seen. That the page does both is only tested | sightings.stet |
-| An entry has its ride's time | No step changes a game's time once it has begun, and its entry has that time. That the doors stay open that long is only tested | game.stet, logbook.stet |
-| No average mixes times | There's one for each time that has entries, in the order 1, 2, 4 seconds, not recorded. Each counts and averages all the rides at its time, and no others | logbook.stet |
-| Only a first try is handed in | The game's own result is offered just when it's a finished first try that wasn't kept out of the logbook. Any other result has the time and errors of the ride's entry. That the page copies what's offered is only tested | offer.stet, logbook.stet, errors.stet |
-| The class page agrees with the reveal | A real ride's errors are never refused as impossible, and give back its frames, areas and each kind's total. That a line reads back as it was written, and how the table rounds, are only tested | errors.stet, person.stet |
-| A name counts at most once for a ride | No two people who count share a ride and a name, as `unicode.name_key` compares them. Of the results that were read, one counts just when none with its ride and name has another time or other errors, so the same ones count in any order and with any repeats. Reading the box, its limit and the list of what's left out are only tested | roll.stet |
-| Nothing pooled mixes times | Each group has all the people with its ride and time, and no others. Everyone has a group, and they go by ride and then time | pool.stet |
-| A middle figure is the median | It's halfway between the two middle totals, over the number of edges, and is rounded once. The middle ones are defined by counting, so their order can't matter. Which totals and how many edges each figure is given is only tested | pool.stet |
-| A lean is told from luck by one rule | Each show of hands counts by the sign of unrounded totals, and the logbook's count all the rides at their time and no others. A side wins just when it's ahead and (its lead − 1)² is at least four times the two sides' sum, so never with a lead of five or less | hands.stet, logbook.stet |
-| The logbook is only cleared after a yes | It's cleared, and what was seen is forgotten, only once the dialog has been accepted. The only other steps that save anything are keeping a frame, noting a ride as seen and removing an entry. That the first just adds the ride's entry, and that the second leaves the logbook alone, is only tested. Stet's proofs about pages are experimental | app.stet |
-| A ride is only removed after a yes | An entry is removed only once the question about that entry has been accepted. What the question says is only tested | app.stet |
-| Showing the kitchens doesn't write the logbook | Its button saves nothing except by noting a ride as seen. That this leaves the logbook alone, and that the rest of the class page saves nothing, is only tested | class_kitchens.stet |
-| A refused copy isn't taken for a success | A button is told that its link or line was written just when the clipboard said so. What it then says is only tested | what_next.stet |
+| Nothing moves between the glimpse and the test | A ride's kitchens and views never change. All four glimpses come before the framing, and all four answers before the reveal. Each answer is scored against its own kitchen | game.stet, score.stet |
+| Each view has both kinds of edge | Two edges cut through the solid part of something, and at least one cuts a table, a shelf or a curtain. The other two touch only wall | stop.stet, view.stet |
+| There's room to err on either side | Every edge can be up to 40 cm wrong, outward or inward. An edge goes as near as it can to where it's put, and moves no other | stop.stet, frame.stet, game.stet |
+| The frame starts too wide and too tight equally often | Two of a ride's frames start too wide on all sides, and two too tight. From each start, each side is cutting once and clear once. The starting errors cancel out for each kind of edge | ride.stet, stop.stet |
+| The tints are exact | "Imagined" is just what was framed and not shown, and "lost" is just the reverse. Their areas count nothing twice | score.stet, rect.stet |
+| An edge's error has the right sign | It's the distance from the doorway's edge, and is positive if too wide. Something is imagined just when an edge is too wide, and lost just when one is too tight | score.stet, rect.stet |
+| An edge is counted with the right kind | It's cutting if the doorway's edge cut something solid, and clear if it touched nothing. A cutting edge names at least one thing, and only things that it cut | score.stet, stop.stet |
+| The two kinds are compared fairly | Every edge is counted once, and each kind gets eight. Averages are to the nearest centimeter, with halves rounded away from zero | comparison.stet, logbook.stet |
 
-Views are found by trying them at random until one passes the check for both kinds of edge and room to err. So that rule is checked for every view, and the proof is that no view gets past the check. That the search ends is only tested. It ended for each of the 999,999 ride numbers when they were all run by hand, but the tests try only a sample.
+Views are tried at random until one has both kinds of edge and room to err. So those are checked for every view, and the proof is that no view gets past the check. That the search ends is only tested. It ended for all 999,999 rides when they were run by hand, but the tests try only a sample.
 
-The proofs stop at the rules' numbers. Cutting and clear are defined by each thing's box and solid part, and no proof says what's drawn or written, or that a thing that's cut isn't hidden behind another.
+### Proved of the logbook
+| Rule | What's proved | Where |
+|-|-|-|
+| The logbook agrees with the reveal | An entry has its ride's areas, and gives the same averages as the reveal's chart | logbook.stet |
+| Only a first try is logged | A finished ride is added just when it's a first try and isn't in the logbook now. No other entry changes | logbook.stet |
+| A second look isn't a first try | A look is the first just when the ride is neither seen nor logged. The ride is then seen, and no other is forgotten | sightings.stet, game.stet |
+| Only the chosen ride is removed | The chosen entry goes, and the rest stay as they were, in order. If it isn't there, nothing changes | logbook.stet |
+| A removed ride is still seen | Removing an entry and then noting its ride as seen leaves the same rides seen as before | sightings.stet |
+| An entry has its ride's time | The doors' time can't change once the ride has begun, and its entry has that time. That the doors really stay open that long is only tested | game.stet, logbook.stet |
+| No average mixes times | Each time that has entries gets one average and its shows of hands, from all its rides and no others. The order is 1, 2, 4 seconds, not recorded | logbook.stet |
+
+### Proved of a class
+| Rule | What's proved | Where |
+|-|-|-|
+| Only a first try is handed in | A finished first try offers its own result, unless it's told that another tab logged the ride sooner. Any other try can only offer the ride's entry in the logbook | offer.stet, logbook.stet, errors.stet |
+| The class page agrees with the reveal | A real ride's sixteen errors are never called impossible, and give the same frames, areas and totals as its reveal | errors.stet, person.stet |
+| A name counts at most once for a ride | Results with the same ride and name count once if they agree, and not at all if they differ. Order and repeats don't change which count. Two names are the same if they differ only in capitals, though Turkish İ and ı aren't matched with i and I | roll.stet |
+| Nothing pooled mixes times | Everyone who counts is in one group, with just the people who share her ride and time. Groups go by ride and then time | pool.stet |
+| A middle figure is the median | The median is found before rounding, in whatever order people come. That each of the four figures is the median of the right averages is only tested | pool.stet |
+| A lean is told from luck by one rule | Hands are counted before rounding. A side wins just as "Lean or luck" says, so never with a lead of five or less. That a class's show counts everyone in its group is only tested | hands.stet |
+
+Writing a result as a line and reading it back are only tested. So are the limit of 500 lines and the list of lines that are left out.
+
+### Proved of the page
+Stet's proofs about pages are experimental.
+
+| Rule | What's proved | Where |
+|-|-|-|
+| The logbook is only cleared after a yes | Clearing, which also forgets what was seen, only runs after a yes in a dialog | app.stet |
+| A ride is only removed after a yes | Removing only runs after a yes to the question about that entry | app.stet |
+| Only four steps save anything | They are clearing, removing, keeping a frame and noting a ride as seen. "Show the kitchens" can only use the last | app.stet, class_kitchens.stet |
+| A refused copy isn't taken for a success | A copy counts as made just when the clipboard said so | what_next.stet |
+
+These say when the page may save, and not what it saves. So it's only tested that removing, keeping a frame and noting a ride as seen lose no other entry, and that the class page never changes the logbook.
 
 ### Tested by what's on the screen
 The tests in site/src/sight read the pixels of Chromium's screenshots. They hold the whole room to the rules, and each other picture to the whole room.
