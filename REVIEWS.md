@@ -35,3 +35,48 @@ I saw each of these. None breaks a rule as it's written.
 - **The doors** stayed open for 1, 2 and 4 seconds, to within 60 ms.
 
 I didn't try another browser, a screen reader or the bell's sound.
+
+## 2027-01-09, a second review, of commit b3a681d
+I drove the built page in Chromium, where the review above didn't look, and found two bugs. Both need a font size other than the usual 16 pixels, which I set in the browser's own preferences, with no zoom. The bug above is still there.
+
+### Bug: with large text, the kitchens are glimpsed as thumbnails, or not at all
+- **Input.** Set the browser's font size to 32, which is twice the usual. With nothing saved, open `?ride=800` in a window of 800 by 950, and ride.
+- **Right answer.** The doorway is large enough to see where its edges cut the kitchen, since that's what is scored. There's room, as the same text in a window of 760 gets a doorway that's 584 pixels wide.
+- **What it did.** The doorway was 55 by 41 pixels, in a window that was mostly empty. The room to frame was then 695 pixels wide. The ride was scored, and logged as a first try. The only hint beforehand is that the lobby's elevator is tiny too.
+
+This is the doorway's width in pixels, by the window's width.
+
+| Font size | 760 | 768 | 800 | 960 | 1280 |
+|-|-|-|-|-|-|
+| 16, the usual | 439 | 337 | 363 | 464 | 631 |
+| 24, "Very large" | 597 | 185 | 213 | 350 | 609 |
+| 32 | 584 | 27 | 55 | 192 | 466 |
+| 36 | 577 | 0 | 0 | 113 | 387 |
+
+### Bug: with small text, Remove needs a sideways scroll
+- **Input.** Set the browser's font size to 12, which is "Small". In a window of 768 by 800, play `?ride=11`, and scroll down to the logbook.
+- **Right answer.** Remove is in view. README.md says "No window needs a sideways scroll to reach Remove. The rows become cards in one that's too narrow for all the columns."
+- **What it did.** The rows stayed a table, cut off partway through "Clear edges", with no Remove in view. The button worked once the table was scrolled sideways.
+
+At 12, it's wholly hidden in windows from 700 to 815 pixels wide, and clipped in wider ones. At 9, "Very small", it's wholly hidden in every window that I tried from 525 to 1920. At 16, 20 and 24 it was always within the table's view.
+
+### For the owner to decide
+I saw each of these. They're numbered on from the list above.
+
+8. **A glimpse can last longer than its logged time.** On `?ride=32&doors=1`, I reloaded while the doors were open, and chose to stay 8 seconds later. They stayed open for 9 seconds, and the ride was logged as a first try at 1 second. A very slow device does it too: with the processor slowed 20 times, 1 second took 2.3. Slowed 6 times, it took 1.1.
+9. **On a shared computer, the second pupil hands in the first one's result.** Ann plays ride 35 at +10, and Bob then plays it at −10. He's told that the button copies "your first try's result", and his line has Ann's sixteen errors. The class page pools both without a word. Should it point out identical errors under two names?
+10. **A line that's pasted twice counts twice if one copy has picked up a character.** I tried `Ann` beside `Ann.`, beside `Ann,,` as a spreadsheet pads it, and beside `Ann` with an invisible U+200E or U+200B. Each gave two people, and the last two look alike on the page.
+11. **A reload at the reveal loses the way to hand in a ride that had no link.** It asks nothing, and gives a new lobby. The entry is kept, but neither the address nor the logbook shows the ride's number.
+12. **The notice of a failed save stays up during the next ride.** With storage full, press "Ride again" without dismissing it. At 844 by 340, it hides over half of the doorway's bottom edge. At 390 by 664, it covers most of "Start the ride".
+13. **Leaving doesn't always start a ride over,** as README.md says it does. I agreed to leave while framing, and Back resumed the ride.
+14. **In high contrast mode, the reveal's key has no swatch for "Imagined" or "Lost".** The picture keeps its tints.
+
+### What held
+- **Kitchens.** Rides 1 to 500 and 999,500 to 999,999 gave 4,000 different kitchens. In their markup, nothing left the room, and only curtains and chairs overlapped anything. Every view had two cutting edges and two clear ones.
+- **Dragging.** Each edge moved by just the distance dragged, with frames against every wall, in seven windows by mouse or touch, and under a pinch zoom. The one exception was on an upright phone, where the top grip of a frame up to 34 cm wide can pick up the right edge. Escape undid a drag that had left the window.
+- **Repeats.** A double tap on "Remove it" or "Clear it" didn't press the "Ride again" that came under the finger. Neither a double tap nor a held Enter on "Ride again" started the next ride.
+- **Long lists.** Scrolling reached all of 300 people and 150 left-out lines, in three windows. Tab reached each Remove of 121 rides, in order and in view.
+- **The browser.** A ride played to its reveal over plain HTTP under a host's name, as on a school's network. A removal outlasted quitting the browser, and its ride stayed seen. A glimpse waited while the window was minimized.
+- **The bell** gave a signal at the audio output while it was on, and none while it was off.
+
+I didn't try another browser or a real screen reader.
