@@ -119,6 +119,50 @@ test "each line that's left out has its number and its first reason" {
   expect tally_shown(tab) == "2 results are pooled, and 5 lines are left out."
 }
 
+fn names(tab: BrowserTab) -> List<Text> { tab.texts(css(".pool tbody td:first-child")) }
+
+// Every edge of ride 35 is `error` cm too wide.
+fn at(name: Str, error: Int, seconds: Int = 2) -> Text {
+  "35,{seconds},{"{error},".repeat(16)}{name}"
+}
+
+fn repeats(line: Int, first: Int) -> Text { "Line {line} repeats line {first} under another name." }
+
+test "three results that are each handed in twice count as three people, in either order" {
+  set_time_limit(120s)
+  six = [at("Ann", 10), at("Bob", 10), at("Cy", 8), at("Di", 8), at("Ed", 6), at("Flo", 6)]
+  tab = open_class(six)
+  expect names(tab) == ["Ann", "Cy", "Ed"]
+  for lines in [six[..], six.reversed()] {
+    paste(tab, lines)
+    expect left_out(tab) == [repeats(2, 1), repeats(4, 3), repeats(6, 5)]
+    expect tally_shown(tab) == "3 results are pooled, and 3 lines are left out."
+    expect middles(tab) == ["+8 cm, +8 cm, +8 cm, 0 cm"]
+    expect hands_shown(tab, ".pool") == ["3 0 0 {luck}", "0 0 3 {luck}"]
+  }
+
+  expect names(tab) == ["Bob", "Di", "Flo"]
+}
+
+test "a repeat is only listed under another name, and only once the clashes have gone" {
+  set_time_limit(120s)
+  tab = open_class([at("Ann", 10), at("ANN", 10), at("Ann.", 10)])
+  expect names(tab) == ["Ann"] and left_out(tab) == [repeats(3, 1)]
+  paste(tab, [at("Bob", 10), at("Ann", 10), at("Bob", -10)])
+  expect names(tab) == ["Ann"]
+    and left_out(tab) == [1, 3].map(
+      number => "Line {number} clashes with another line that has the same ride and name."
+    )
+}
+
+test "results that differ in one error, or in their time, all count" {
+  set_time_limit(120s)
+  bob = at("Bob", 10).replace("10,Bob", "11,Bob")
+  tab = open_class([at("Ann", 10), bob, at("Cy", 10, seconds: 4)])
+  expect left_out(tab) == []
+  expect titles(tab) == ["Ride 35 at 2 seconds: 2 people", "Ride 35 at 4 seconds: 1 person"]
+}
+
 test "a line can be typed a key at a time" {
   set_time_limit(120s)
   tab = open_class([])
