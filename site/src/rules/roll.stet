@@ -12,6 +12,7 @@ pub data LeftOut { key number: Int, line: Text, reason: Reason }
 
 pub type Roll { pub readonly people: List<Person>, pub readonly left_out: List<LeftOut> }
   claim has_nobody_twice(@people)
+  claim has_no_result_twice(@people)
 
 pub fn Roll.empty() -> Roll { Roll { people: [], left_out: [] } }
 
@@ -22,6 +23,13 @@ spec fn has_nobody_twice(people: [Person]) -> Bool {
       people[earlier].result.ride != people[later].result.ride
         or people[earlier].name_key != people[later].name_key
     }
+  }
+}
+
+// One result counts once, under however many names.
+spec fn has_no_result_twice(people: [Person]) -> Bool {
+  every later in 0..people.size {
+    every earlier in 0..later { people[earlier].result != people[later].result }
   }
 }
 
