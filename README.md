@@ -55,6 +55,8 @@ It's written in Stet, whose pages are experimental. It has only been tried in Ch
   1. It isn't in the form above. That includes a ride that doesn't exist, seconds other than exactly 1, 2 or 4, and an error with a plus sign, a typographic minus or a fraction.
   2. It has a frame that no player could make on that ride, however large its numbers are.
   3. It clashes. Among the remaining lines, those with the same ride and name, ignoring capitals, count once if their times and errors agree, under the spelling that came first. Otherwise all are left out.
+  4. It repeats a result under another name. Among the lines that still remain, those with the same ride, time and sixteen errors count once, under the name that came first. Each one under another name is listed, with the number of the first of them. Repeats under the first name aren't listed.
+- **Two people whose errors really match count once,** as when neither moves a frame. The page can't tell them from one result that was handed in twice on a shared computer.
 - The rest are grouped by ride and then time, smallest first, and nothing pooled mixes times. A group has a table of each person's figures, which are those that her reveal gave.
 - A group's middle figures are for all edges, cutting edges, clear edges, and cutting minus clear. Each is the median of people's unrounded averages, halfway between the middle two for an even number, and then rounded. Its chart has a dot for every person.
 - No kitchen is drawn until its group's "Show the kitchens" is pressed. That makes the ride seen in this browser. A try that's already under way in another tab stays the first or later one that it was.
@@ -110,7 +112,8 @@ Views are tried at random until one has both kinds of edge and room to err. So t
 |-|-|-|
 | Only a first try is handed in | A finished first try offers its own result, unless it's told that another tab logged the ride sooner. Any other try can only offer the ride's entry in the logbook | offer.stet, logbook.stet, errors.stet |
 | The class page agrees with the reveal | A real ride's sixteen errors are never called impossible, and give the same frames, areas and totals as its reveal | errors.stet, person.stet |
-| A name counts at most once for a ride | Results with the same ride and name count once if they agree, and not at all if they differ. Order and repeats don't change which count. Two names are the same if they differ only in capitals, though Turkish İ and ı aren't matched with i and I | roll.stet |
+| A name counts at most once for a ride | Results with the same ride and name don't count at all if they differ. Two names are the same if they differ only in capitals, though Turkish İ and ı aren't matched with i and I | roll.stet |
+| One result counts once | Every result that doesn't clash counts just once, under however many names, and has the name that came first. Order and repeats don't change which results count. That the middle figures and shows of hands then stay the same is only tested | roll.stet |
 | Nothing pooled mixes times | Everyone who counts is in one group, with just the people who share her ride and time. Groups go by ride and then time | pool.stet |
 | A middle figure is the median | The median is found before rounding, in whatever order people come. That each of the four figures is the median of the right averages is only tested | pool.stet |
 | A lean is told from luck by one rule | Hands are counted before rounding. A side wins just as "Lean or luck" says, so never with a lead of five or less. That a class's show counts everyone in its group is only tested | hands.stet |

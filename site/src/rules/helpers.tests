@@ -26,6 +26,15 @@ const first_patterns: List<Pattern> = [
   :top_and_bottom, :right_and_bottom, :left_and_top, :left_and_right,
 ]
 
+// One of 500 different results on ride 1, which all have the totals of `line_for`'s. The first and
+// third errors are on clear edges, and the second and fourth on cutting ones.
+pub fn nth_line(n: Int, cutting: Int, clear: Int) -> Text {
+  (across, down) = (n % 25 - 12, n / 25 - 10)
+  floor_one = "{clear + across},{cutting + down},{clear - across},{cutting - down}"
+  rest = line_for("P{n}", cutting, clear).split(',').list()[6..].join(",")
+  "1,2,{floor_one},{rest}"
+}
+
 pub fn roll_from(box: Str) -> Roll? {
   var rides = KnownRides()
   roll.read_box(box, edit rides)

@@ -1,11 +1,11 @@
 // Sorts a class's pasted lines into the people who count, and the lines that are left out.
 import ./person { Person }
-import ./result_line { Signed }
+import ./result_line { Result, Signed }
 import ./ride { Ride, RideNumber }
 
 pub const most_lines = 500
 
-pub type Reason = not_in_form | impossible | clashing
+pub type Reason = not_in_form | impossible | clashing | repeats(first_line: Int)
 
 // `number` is the line's place in the box, where blank lines are numbered too.
 pub data LeftOut { key number: Int, line: Text, reason: Reason }
@@ -68,9 +68,17 @@ pub fn read_box(box: Str, edit rides: KnownRides) -> Roll? {
     if clashes(one, all) { reasons[line] = :clashing }
   }
 
-  var left_out = List<LeftOut>()
+  var left_out = List<LeftOut>(), firsts = Map<Result, (Int, Text)>()
   for i, line in lines {
-    if reasons.get(line) is some(reason) { left_out.push(LeftOut { number: i + 1, line, reason }) }
+    number = i + 1
+    if reasons.get(line) is some(reason) {
+      left_out.push(LeftOut { number, line, reason })
+    } else if remaining.get(line) is some(one) {
+      (first_line, first_name) = firsts.get_or_insert(one.result, (number, one.name_key))
+      if one.name_key != first_name {
+        left_out.push(LeftOut { number, line, reason: :repeats(first_line) })
+      }
+    }
   }
 
   Roll { people: counted(all), left_out }
@@ -91,21 +99,26 @@ fn clashes(one: Person, all: [Person]) -> Bool {
 }
 
 spec fn has_result_of(people: [Person], one: Person) -> Bool {
-  any other in people {
-    other.name_key == one.name_key and other.result == one.result
-  }
+  any other in people { other.result == one.result }
 }
 
 fn counted(all: [Person]) -> List<Person> {
-  claim has_nobody_twice(result)
+  claim has_nobody_twice(result) and has_no_result_twice(result)
   claim every one in result { all.has(one) and not clashes(one, all) }
 
-  // Nobody is dropped but for a clash.
+  // No result is dropped but for a clash.
   claim every one in all { clashes(one, all) or has_result_of(result, one) }
+
+  // It counts under the name that came first.
+  claim every at, one in all {
+    result.has(one)
+      or clashes(one, all)
+      or any earlier in all[..at] { earlier.result == one.result and not clashes(earlier, all) }
+  }
 
   var people = List<Person>()
   for one in all {
-    if not clashes(one, all) and not people.any(other => is_same_person(other, one)) {
+    if not clashes(one, all) and not people.any(other => other.result == one.result) {
       people.push(one)
     }
   }

@@ -1,5 +1,7 @@
 import random
-import ./helpers { line_for, roll_from }
+import ./hands { Shows }
+import ./helpers { line_for, nth_line, roll_from }
+import ./pool { Measure }
 
 fn roll_of(lines: [Text]) -> Roll {
   roll_from(lines.join("\n")) else panic("it's over the limit")
@@ -32,15 +34,26 @@ test "lines clash over any error, even if their totals agree" {
     == [(1, :clashing), (2, :clashing), (3, :clashing)]
 }
 
+test "each repeat under another name gives the first line with its result that didn't clash" {
+  (bob, ann, cy) = (line_for("Bob", 1, 1), line_for("Ann", 1, 1), line_for("Cy", 1, 1))
+  found = roll_of([bob, "", ann, cy, line_for("Bob", 2, 2), ann, cy])
+  expect names(found) == ["Ann"]
+  expect reasons_in(found) == [(1, :clashing), (4, :repeats(3)), (5, :clashing), (7, :repeats(3))]
+}
+
+test "results with the same totals, but other errors, both count" {
+  expect names(roll_of([nth_line(0, 1, 1), nth_line(1, 1, 1)])) == ["P0", "P1"]
+}
+
 test "the limit counts each different line once, whatever its spaces and whether or not it's good" {
-  lines = List.filled_by(499, i => line_for("P{i}", 1, 1)) + ["oops"]
+  lines = List.filled_by(499, i => nth_line(i, 1, 1)) + ["oops"]
   found = roll_of(lines + [""] + lines.map(line => " {line.replace(",", " , ")} "))
   expect found.people.size == 499
   expect reasons_in(found) == [(500, :not_in_form), (1001, :not_in_form)]
-  expect roll_from((lines + [each("Oops", line_for("p0", 1, 1))]).join("\n")) is none
+  expect roll_from((lines + [each("Oops", lines[0].lower_ascii())]).join("\n")) is none
 }
 
-type Spelling = ann | loud_ann | bo
+type Spelling = ann | loud_ann | bo | cy
 type Slip = exact | wide | too_small | outside | far_outside | garbled
 type Drawn { name: Spelling, slip: Slip, is_second_ride: Bool, is_long: Bool, is_spaced: Bool }
 
@@ -57,6 +70,7 @@ table name_text(name: Spelling) -> Str {
   :ann      => "Ann"
   :loud_ann => "ANN"
   :bo       => "Bo"
+  :cy       => "Cy"
 }
 
 fn Drawn.line(self) -> Text {
@@ -66,9 +80,10 @@ fn Drawn.line(self) -> Text {
   if @is_spaced { line.replace(",", ", ") } else { line }
 }
 
-fn Drawn.who(self) -> (Bool, Bool) { (@is_second_ride, @name == :bo) }
+fn Drawn.who(self) -> (Bool, Text) { (@is_second_ride, name_text(@name).lower_ascii()) }
+fn Drawn.what(self) -> (Bool, Bool, Slip) { (@is_second_ride, @is_long, @slip) }
 
-// The ticket's three reasons, in its order.
+// README.md's first three reasons, in its order.
 fn model_reason(one: Drawn, all: [Drawn]) -> Reason? {
   if one.slip == :garbled { return :not_in_form }
   if one.slip is not :exact | :wide { return :impossible }
@@ -78,7 +93,12 @@ fn model_reason(one: Drawn, all: [Drawn]) -> Reason? {
 }
 
 fn results_in(found: Roll) -> List<Text> {
-  found.people.map(one => Signed { result: one.result, name: one.name_key }.line()).sorted()
+  found.people.map(one => Signed { result: one.result, name: "Anyone" }.line()).sorted()
+}
+
+fn figures_in(found: Roll) -> List<(List<Int>, Shows)> {
+  pool.pools(found.people)
+    .map(one => (Measure.all.map(measure => one.middle(measure)), one.shows()))
 }
 
 test "who counts matches a model, in any order and with any repeats" (
@@ -86,21 +106,28 @@ test "who counts matches a model, in any order and with any repeats" (
   seed: u16,
 ) {
   set_time_limit(120s)
-  var expected = List<(Int, Reason)>(), counting = Set<Text>()
+  var expected = List<(Int, Reason)>(), counting = List<Text>()
   for i, one in drawn {
-    match model_reason(one, drawn) {
-      some(reason) => expected.push((i + 1, reason))
-      none => counting.add(Drawn { ..one, is_spaced: false }.line().lower_ascii())
+    if model_reason(one, drawn) is some(reason) {
+      expected.push((i + 1, reason))
+      continue
     }
+
+    first = drawn.find_where(
+      other => other.what() == one.what() and model_reason(other, drawn) is none
+    ) else panic("it doesn't match itself")
+    if first == i { counting.push(Drawn { ..one, is_spaced: false }.line()) }
+    if drawn[first].who() != one.who() { expected.push((i + 1, :repeats(first + 1))) }
   }
 
   var lines = drawn.map(one => one.line())
   found = roll_of(lines)
   expect reasons_in(found) == expected
-  expect results_in(found) == counting.keys().sorted()
+  expect found.people.map(one => Signed { result: one.result, name: one.name }.line()) == counting
 
   var rng = random.new(seed)
   lines += lines.filter(_ => rng.below(2) == 0)
   rng.shuffle(edit lines)
-  expect results_in(roll_of(lines)) == results_in(found)
+  again = roll_of(lines)
+  expect results_in(again) == results_in(found) and figures_in(again) == figures_in(found)
 }

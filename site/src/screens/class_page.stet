@@ -72,10 +72,13 @@ fn tally(found: Roll?) -> Text {
   "{pooled}, and {class.left_out.size.with_noun("line is", "lines are")} left out."
 }
 
-table why(reason: Reason) -> Str {
-  :not_in_form => "isn’t in the form of a result"
-  :impossible  => "has a frame that no player could make on that ride"
-  :clashing    => "clashes with another line that has the same ride and name"
+fn why(reason: Reason) -> Text {
+  match reason {
+    :not_in_form => "isn’t in the form of a result"
+    :impossible => "has a frame that no player could make on that ride"
+    :clashing => "clashes with another line that has the same ride and name"
+    :repeats(first_line) => "repeats line {first_line} under another name"
+  }
 }
 
 // The box doesn't number its lines, so each is quoted. This is enough for any real one.

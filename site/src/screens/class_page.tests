@@ -3,7 +3,7 @@ import ../helpers {
   cutting_wins, hand_in, hands_shown, luck, mixed_errors, open_class, open_ride, paste, play_ride,
   wide_wins,
 }
-import ../rules/helpers as rules { line_for, nine_lines }
+import ../rules/helpers as rules { line_for, nine_lines, nth_line }
 
 with test_tabs
 
@@ -172,7 +172,7 @@ test "a line can be typed a key at a time" {
 }
 
 fn five_hundred(wide: Int) -> List<Text> {
-  List.filled_by(500, i => if i < wide { line_for("P{i}", 1, 1) } else { line_for("P{i}", -1, -1) })
+  List.filled_by(500, i => if i < wide { nth_line(i, 1, 1) } else { nth_line(i, -1, -1) })
 }
 
 test "five hundred different lines are pooled, and one more pools nothing" {

@@ -1,6 +1,6 @@
 import test_tabs { BrowserTab, css }
 import ../helpers { open_class }
-import ../rules/helpers as rules { line_for, nine_lines }
+import ../rules/helpers as rules { nine_lines, nth_line }
 
 with test_tabs
 
@@ -30,7 +30,7 @@ test "each chart has a dot at each person's unrounded average, and a line at the
 
 test "the tallest pile and the farthest dot stay inside their chart" {
   set_time_limit(120s)
-  tab = open_class(List.filled_by(500, i => line_for("P{i}", 21, -20)))
+  tab = open_class(List.filled_by(500, i => nth_line(i, 21, -20)))
   expect tab.count(css(".chart circle")) == 4 * 500
   expect tab.texts(css(".chart-difference .axis b")) == ["−50 cm", "0", "+50 cm"]
   chart = tab.bounding_box(css(".chart-difference svg"))
