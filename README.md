@@ -44,7 +44,7 @@ It's written in Stet, whose pages are experimental. It has only been tried in Ch
 ### Handing in
 - A first try's reveal asks for a name, and "Copy my result" copies one line: the ride's number, the seconds, the sixteen errors in centimeters and the name, with commas between. Errors go left, top, right, bottom, floor by floor, with a plain minus if too tight. If the browser refuses to copy, the line is shown.
 - A name has 1 to 30 characters once trimmed, and may have commas. Characters are counted as they're seen, so an emoji or an accented letter is one. The name isn't saved.
-- A later try is never handed in. Its lobby and reveal offer the logged first try's result, and say so. If none was logged, or its entry is from before entries kept their errors, they say why there's nothing to hand in.
+- A later try is never handed in. Its lobby and reveal offer the logged first try's result. They say that it's the first try made in this browser, and that anyone else should ride in a private window or another browser. If none was logged, or its entry is from before entries kept their errors, they say why there's nothing to hand in.
 - A first try that couldn't be saved is still handed in from its reveal. If two tries both counted as first, the one that was logged is handed in from both.
 
 ### The class page

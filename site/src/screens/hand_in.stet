@@ -18,6 +18,7 @@ pub view HandIn() {
       :logged_try(first) => {
         <p class="offer">
           "Only a first try is handed in, so this copies your first try’s result, at {first.doors.title}, from your logbook."
+          " It’s the first try made in this browser. Anyone else should ride in a private window or another browser."
         </p>
         <Signing result={first}/>
       }

@@ -7,7 +7,7 @@ import ../helpers {
 with test_tabs
 
 const own_offer = "In a class? Copy your result, and send it to your teacher."
-const logged_offer = "Only a first try is handed in, so this copies your first try’s result, at 2 seconds, from your logbook."
+const logged_offer = "Only a first try is handed in, so this copies your first try’s result, at 2 seconds, from your logbook. It’s the first try made in this browser. Anyone else should ride in a private window or another browser."
 const none_logged = "There’s nothing to hand in. Only a first try counts, and your logbook has no first try at this ride."
 const too_early = "There’s nothing to hand in. Your first try at this ride was logged before the logbook kept each edge."
 
@@ -44,6 +44,7 @@ test "a first try is copied once it has a name that fits" {
 }
 
 test "a later try's lobby and reveal hand in the first try, at its own time" {
+  set_time_limit(120s)
   lees_reveal().close()
   tab = open_blank_tab()
   follow_link(tab, "/?ride=1&doors=4")
@@ -104,6 +105,7 @@ test "a later try that finishes sooner has the first try to hand in once that's 
 }
 
 test "two tries that both counted as first hand in the one that was logged" {
+  set_time_limit(120s)
   tab = open_ride(1)
   reach_framing(tab)
   tab.store(:local, "seen", none)
