@@ -1,0 +1,59 @@
+// The whole doorway is in the window for as long as the doors show a kitchen.
+import test_tabs { BrowserTab, becomes_true, css, open_blank_tab, wait }
+import ../helpers { follow_link }
+import ../rules/ride { floors }
+
+with test_tabs
+
+type Press = mouse | touch | enter
+
+data Visit { width: Int, height: Int, is_seen: Bool = false }
+
+fn Visit.open(self) -> BrowserTab {
+  tab = open_blank_tab()
+  tab.resize(@width, @height)
+  if @is_seen { tab.store(:local, "seen", `{"rides":[1]}`) }
+  follow_link(tab, "/?ride=1")
+  expect tab.is_visible(css("#seen-warning")) == @is_seen
+  tab
+}
+
+fn call_floor(tab: BrowserTab, press: Press) {
+  match press {
+    :mouse => tab.click(css(".call"))
+    :touch => tab.tap(css(".call"))
+    :enter => tab.press_in(css(".call"), "enter")
+  }
+}
+
+fn shows_kitchen(tab: BrowserTab) -> Bool { tab.count(css(".scene:not(.decor-cream)")) == 1 }
+
+// Watches one glimpse, from when the doors begin to open until they've shut.
+fn Visit.stays_whole(self, tab: BrowserTab) -> Bool {
+  expect becomes_true(4s, () => shows_kitchen(tab))
+  var is_whole = true
+  while shows_kitchen(tab) {
+    jamb = tab.bounding_box(css(".jamb"))
+    if jamb.x < 0.0 or jamb.x + jamb.width > F64(@width) { is_whole = false }
+    if jamb.y < 0.0 or jamb.y + jamb.height > F64(@height) { is_whole = false }
+    wait(500ms)
+  }
+
+  is_whole
+}
+
+test "in a short window, the whole doorway shows on every floor, however it's called" {
+  set_time_limit(120s)
+  visit = each(
+    Visit { width: 341, height: 162 },
+    Visit { width: 320, height: 200 },
+    Visit { width: 384, height: 183 },
+    Visit { width: 427, height: 203, is_seen: true },
+  )
+  press = each(Press.mouse, :touch, :enter)
+  tab = visit.open()
+  for _ in 0..floors {
+    call_floor(tab, press)
+    expect visit.stays_whole(tab)
+  }
+}
