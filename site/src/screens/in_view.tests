@@ -1,4 +1,5 @@
 // The whole doorway is in the window for as long as the doors show a kitchen.
+import random
 import test_tabs { BrowserTab, becomes_true, css, open_blank_tab, wait }
 import ../helpers { follow_link }
 import ../rules/ride { floors }
@@ -54,6 +55,24 @@ test "in a short window, the whole doorway shows on every floor, however it's ca
   tab = visit.open()
   for _ in 0..floors {
     call_floor(tab, press)
+    expect visit.stays_whole(tab)
+  }
+}
+
+test "in any window, the whole doorway shows, wherever the page was before the doors opened" {
+  set_time_limit(120s)
+  var rng = random.new(each(0..16))
+  visit = Visit {
+    width: 320 + rng.below(1000),
+    height: 150 + rng.below(if rng.below(2) == 0 { 150 } else { 700 }),
+    is_seen: rng.below(2) == 0,
+  }
+
+  tab = visit.open()
+  for _ in 0..floors {
+    call_floor(tab, Press.all[rng.below(3)])
+    wait(1s)
+    if rng.below(2) == 0 { tab.scroll_by(css("main"), 0.0, F64(rng.below(1200) - 600)) }
     expect visit.stays_whole(tab)
   }
 }
