@@ -13,6 +13,7 @@ It's written in Stet, whose pages are experimental. It has only been tried in Ch
 
 ## Using it
 - Choose how long the doors stay open, and call each floor when you're ready. A glimpse waits while the tab is hidden.
+- The page scrolls to the elevator as the doors open. The whole doorway then stays in the window, unless you scroll or resize it.
 - Drag an edge, or Tab to it and use the arrow keys, with Shift for long steps. Escape undoes a drag that's under way.
 - Lengths are centimeters on the kitchen's wall. "Imagined" and "lost" are shares of the area that was shown. Whether you lean wide or tight is judged by your edges, since areas favor wide frames.
 - A link such as `?ride=1234` gives a friend the same kitchens, for as long as the generator isn't changed.
@@ -74,7 +75,7 @@ Shared links depend on these, so leave them as they are.
 
 ## The rules that it keeps
 The tables below say what's proved. For all of their rules, three things are only tested:
-- **What's drawn and written,** including percentages, sentences and questions, and that a thing that's cut isn't hidden behind another. The whole doorway isn't always on the screen: see the bug in REVIEWS.md.
+- **What's drawn and written,** including percentages, sentences and questions, and that a thing that's cut isn't hidden behind another.
 - **That the page uses each rule at the right moment, on the right data.** For example, it has to note a ride as seen when the doors open, remove the entry whose button was pressed, and copy the result that it offers.
 - **Saving,** so that a change lasts, reaches other tabs and keeps what they saved.
 
@@ -154,6 +155,7 @@ Pictures are compared by the mean colors of patches that are 3 to 10 cm across, 
 - Which things are named as imagined or lost.
 - That even the wildest frames make an entry within the logbook's limits. Those limits are also checked at run time, as an entry is made or read.
 - That kitchens are furnished sensibly, how long the doors stay open, the elevator's size in 63 windows, and the mouse, touch and keys.
+- That the whole doorway is in the window while the doors are open, in short windows and drawn ones.
 - That the page asks before it's left just while a ride is under way.
 - Which try is logged, warned of and noted, against a model on drawn moves of two tabs.
 - What a removal leaves, on drawn changes that another tab makes behind the question, and where the focus goes.

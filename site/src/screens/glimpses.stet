@@ -32,6 +32,16 @@ pub view Glimpses() {
     "The doors are shut"
   }
 
+  // The elevator moves on the page as the words around it change, and the player may have scrolled
+  // away from it by the time that the doors open.
+  task show_cabin {
+    run while elevator.visit_next_floor.running
+    restart on elevator.is_in_lobby, elevator.showing is none
+
+    await next_draw()
+    Window.scroll_into_view("cabin")
+  }
+
   <main class="glimpses">
     <header>
       if elevator.is_in_lobby { <Welcome/> } else { <Progress/> }
