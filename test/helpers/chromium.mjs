@@ -1,0 +1,142 @@
+// Drives the built page in Chromium, where the browser's font size can be set. A page test can't
+// set that, and a style sheet can't stand in for it, since media queries only go by the browser's.
+import { spawn } from "node:child_process";
+import { once } from "node:events";
+import { mkdtempSync, readFileSync, rmSync } from "node:fs";
+import { createServer } from "node:http";
+import { tmpdir } from "node:os";
+import { extname, join } from "node:path";
+import { setTimeout as sleep } from "node:timers/promises";
+
+const types = { ".html": "text/html", ".js": "text/javascript", ".css": "text/css" };
+
+async function serve(site) {
+  const server = createServer((request, response) => {
+    const path = request.url.split("?")[0].replace(/\/$/, "/index.html");
+    try {
+      const body = readFileSync(join(site, path));
+      response.writeHead(200, { "content-type": types[extname(path)] ?? "text/plain" }).end(body);
+    } catch {
+      response.writeHead(404).end();
+    }
+  });
+
+  await once(server.listen(0, "127.0.0.1"), "listening");
+  return server;
+}
+
+// Returns a function that sends a command of the DevTools protocol, and gives its result.
+function connect(chromium) {
+  const waiting = new Map();
+  let [sent, unread] = [0, ""];
+  chromium.stdio[4].setEncoding("utf8").on("data", (text) => {
+    const messages = (unread + text).split("\0");
+    unread = messages.pop();
+    for (const { id, result, error } of messages.map((message) => JSON.parse(message))) {
+      if (error) waiting.get(id)?.reject(new Error(error.message));
+      else waiting.get(id)?.resolve(result);
+      waiting.delete(id);
+    }
+  });
+
+  return (method, params, sessionId) => new Promise((resolve, reject) => {
+    waiting.set(++sent, { resolve, reject });
+    chromium.stdio[3].write(`${JSON.stringify({ id: sent, method, params, sessionId })}\0`);
+  });
+}
+
+// Runs in the page. Each frame comes at once and counts as a tenth of a second, but none comes while
+// a kitchen is being glimpsed, until `letDoorsShut` is called.
+function controlFrames() {
+  let [now, isHolding] = [0, true];
+  const frame = (draw) => {
+    if (!document.querySelector(".doorway .scene:not(.decor-cream)")) isHolding = true;
+    else if (isHolding) return setTimeout(frame, 5, draw);
+    draw((now += 100));
+  };
+
+  window.requestAnimationFrame = (draw) => setTimeout(frame, 0, draw);
+  window.letDoorsShut = () => { isHolding = false; };
+}
+
+class Tab {
+  constructor(send, origin) { Object.assign(this, { send, origin }); }
+
+  // Calls a function in the page.
+  async run(code, ...args) {
+    const expression = `(${code})(...${JSON.stringify(args)})`;
+    const reply = await this.send("Runtime.evaluate", { expression, returnByValue: true });
+    if (reply.exceptionDetails) throw new Error(reply.exceptionDetails.exception.description);
+    return reply.result.value;
+  }
+
+  async waitFor(selector) {
+    const deadline = Date.now() + 60_000;
+    while (!(await this.run((wanted) => document.querySelector(wanted) !== null, selector))) {
+      if (Date.now() > deadline) throw new Error(`${selector} never came`);
+      await sleep(5);
+    }
+  }
+
+  async visit(address) {
+    await this.send("Page.navigate", { url: this.origin + address });
+    await this.waitFor("main");
+  }
+
+  async setUp(fontSize, width, height) {
+    await this.send("Page.setFontSizes", { fontSizes: { standard: fontSize } });
+    await this.send("Emulation.setDeviceMetricsOverride", { width, height, deviceScaleFactor: 1, mobile: false });
+    const query = `(width: ${width}px) and (height: ${height}px) and (min-width: ${(width - 1) / fontSize}rem) and (max-width: ${(width + 1) / fontSize}rem)`;
+    while (!(await this.run((wanted) => matchMedia(wanted).matches, query))) await sleep(5);
+  }
+
+  // Presses the button that moves the ride on, as a player would who had to scroll to it.
+  async call() {
+    await this.waitFor(".call:not([aria-disabled=true])");
+    await this.run(() => {
+      const button = document.querySelector(".call");
+      button.scrollIntoView({ block: "nearest" });
+      button.click();
+    });
+  }
+
+  // Calls the next floor, and keeps its doors from shutting until `look` is done.
+  async glimpse(look = () => {}) {
+    await this.call();
+    await this.waitFor(".doorway .scene:not(.decor-cream)");
+    await look();
+    await this.run(() => window.letDoorsShut());
+    await this.waitFor(".call:not([aria-disabled=true])");
+  }
+}
+
+// Calls `test` with a tab that has nothing saved, and a function that notes a failure.
+export async function inChromium(test) {
+  const server = await serve(process.env.SITE);
+  const profile = mkdtempSync(join(tmpdir(), "doors-"));
+  const chromium = spawn(
+    process.env.CHROME_PATH ?? process.env.CHROME ?? "chromium",
+    ["--headless", "--no-sandbox", "--mute-audio", "--remote-debugging-pipe", `--user-data-dir=${profile}`],
+    { stdio: ["ignore", "ignore", "ignore", "pipe", "pipe"], timeout: 600_000 },
+  );
+
+  const [command, exit, failures] = [connect(chromium), once(chromium, "exit"), []];
+  exit.then(() => server.close());
+  try {
+    const { targetId } = await command("Target.createTarget", { url: "about:blank" });
+    const { sessionId } = await command("Target.attachToTarget", { targetId, flatten: true });
+    const send = (method, params) => command(method, params, sessionId);
+    await send("Page.enable");
+    await send("Page.addScriptToEvaluateOnNewDocument", { source: `(${controlFrames})()` });
+    await test(new Tab(send, `http://127.0.0.1:${server.address().port}`), (why) => failures.push(why));
+  } finally {
+    command("Browser.close");
+    await exit;
+    rmSync(profile, { recursive: true, force: true, maxRetries: 10 });
+  }
+
+  if (failures.length > 0) {
+    console.error(`${failures.join("\n")}\n${failures.length} failed`);
+    process.exitCode = 1;
+  }
+}
