@@ -8,6 +8,15 @@ import { tmpdir } from "node:os";
 import { extname, join } from "node:path";
 import { setTimeout as sleep } from "node:timers/promises";
 
+export const fontSizes = [9, 12, 16, 20, 24, 28, 32, 36];
+
+// Zoomed laptops, phones both ways up, tablets and desktops, on both sides of each layout's limits.
+export const windows = [
+  [320, 200], [341, 162], [427, 203], [320, 568], [390, 740], [568, 320], [660, 360], [740, 360], [900, 520],
+  [700, 521], [760, 950], [761, 521], [800, 950], [960, 600], [1120, 800], [1280, 400], [1280, 720],
+  [1440, 900], [1920, 1080],
+];
+
 const types = { ".html": "text/html", ".js": "text/javascript", ".css": "text/css" };
 
 async function serve(site) {
