@@ -17,6 +17,7 @@ export const windows = [
   [1440, 900], [1920, 1080],
 ];
 
+const patience = 60_000;
 const types = { ".html": "text/html", ".js": "text/javascript", ".css": "text/css" };
 
 async function serve(site) {
@@ -50,6 +51,7 @@ function connect(chromium) {
 
   return (method, params, sessionId) => new Promise((resolve, reject) => {
     waiting.set(++sent, { resolve, reject });
+    setTimeout(() => reject(new Error(`Chromium didn't answer ${method}`)), patience).unref();
     chromium.stdio[3].write(`${JSON.stringify({ id: sent, method, params, sessionId })}\0`);
   });
 }
@@ -79,13 +81,15 @@ class Tab {
     return reply.result.value;
   }
 
-  async waitFor(selector) {
-    const deadline = Date.now() + 60_000;
-    while (!(await this.run((wanted) => document.querySelector(wanted) !== null, selector))) {
-      if (Date.now() > deadline) throw new Error(`${selector} never came`);
+  async until(isThere, wanted) {
+    const deadline = Date.now() + patience;
+    while (!(await this.run(isThere, wanted))) {
+      if (Date.now() > deadline) throw new Error(`${wanted} never came`);
       await sleep(5);
     }
   }
+
+  waitFor(selector) { return this.until((wanted) => document.querySelector(wanted) !== null, selector); }
 
   async visit(address) {
     await this.send("Page.navigate", { url: this.origin + address });
@@ -96,7 +100,7 @@ class Tab {
     await this.send("Page.setFontSizes", { fontSizes: { standard: fontSize } });
     await this.send("Emulation.setDeviceMetricsOverride", { width, height, deviceScaleFactor: 1, mobile: false });
     const query = `(width: ${width}px) and (height: ${height}px) and (min-width: ${(width - 1) / fontSize}rem) and (max-width: ${(width + 1) / fontSize}rem)`;
-    while (!(await this.run((wanted) => matchMedia(wanted).matches, query))) await sleep(5);
+    await this.until((wanted) => matchMedia(wanted).matches, query);
   }
 
   // Presses the button that moves the ride on, as a player would who had to scroll to it.
@@ -126,7 +130,7 @@ export async function inChromium(test) {
   const chromium = spawn(
     process.env.CHROME_PATH ?? process.env.CHROME ?? "chromium",
     ["--headless", "--no-sandbox", "--mute-audio", "--remote-debugging-pipe", `--user-data-dir=${profile}`],
-    { stdio: ["ignore", "ignore", "ignore", "pipe", "pipe"], timeout: 600_000 },
+    { env: { ...process.env, TMPDIR: profile }, stdio: ["ignore", "ignore", "ignore", "pipe", "pipe"], detached: true },
   );
 
   const [command, exit, failures] = [connect(chromium), once(chromium, "exit"), []];
@@ -139,7 +143,8 @@ export async function inChromium(test) {
     await send("Page.addScriptToEvaluateOnNewDocument", { source: `(${controlFrames})()` });
     await test(new Tab(send, `http://127.0.0.1:${server.address().port}`), (why) => failures.push(why));
   } finally {
-    command("Browser.close");
+    // Its whole group is ended, since a helper that outlived it could still write to the profile.
+    process.kill(-chromium.pid, "SIGKILL");
     await exit;
     rmSync(profile, { recursive: true, force: true, maxRetries: 10 });
   }
