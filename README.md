@@ -14,6 +14,7 @@ It's written in Stet, whose pages are experimental. It has only been tried in Ch
 ## Using it
 - Choose how long the doors stay open, and call each floor when you're ready. A glimpse waits while the tab is hidden.
 - The page scrolls to the elevator as the doors open. The whole doorway then stays in the window, unless you scroll or resize it.
+- At any browser font size from 9 to 36, the doorway is at least three quarters as wide as at the usual 16. Words that would squeeze the doorway, or the room that you frame, go above and below it.
 - Drag an edge, or Tab to it and use the arrow keys, with Shift for long steps. Escape undoes a drag that's under way.
 - Lengths are centimeters on the kitchen's wall. "Imagined" and "lost" are shares of the area that was shown. Whether you lean wide or tight is judged by your edges, since areas favor wide frames.
 - A link such as `?ride=1234` gives a friend the same kitchens, for as long as the generator isn't changed.
@@ -156,6 +157,7 @@ Pictures are compared by the mean colors of patches that are 3 to 10 cm across, 
 - That even the wildest frames make an entry within the logbook's limits. Those limits are also checked at run time, as an entry is made or read.
 - That kitchens are furnished sensibly, how long the doors stay open, the elevator's size in 63 windows, and the mouse, touch and keys.
 - That the whole doorway is in the window while the doors are open, in short windows and drawn ones.
+- The doorway's and the room's width, and that the words keep clear of the doorway, at eight font sizes in 19 windows.
 - That the page asks before it's left just while a ride is under way.
 - Which try is logged, warned of and noted, against a model on drawn moves of two tabs.
 - What a removal leaves, on drawn changes that another tab makes behind the question, and where the focus goes.
@@ -184,5 +186,7 @@ Eight edges of each kind make a demonstration, and not a study. The two kinds ar
 | screens/ | The glimpses, the framing, the reveal and the class page |
 | sight/ | The tests that read screenshots, and the small Node program that decodes those for them |
 | session.stet, seen.stet, elevator.stet, chime.stet | The page's state, the rides that it has seen, the doors' timing and the bell |
+
+The scripts in test/ drive the built page at other font sizes, which a page test can't set.
 
 It uses Stet's look, tabs, dialog and data table. It leaves three parts that might have fit the frame. extra/zoomable's cropper moves a picture under a frame of fixed shape, where here each edge has to move alone. widgets/range_slider can't lie on the picture as its edges. extra/gestures is for panning and zooming, and holds back the first few pixels of a drag.

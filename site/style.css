@@ -46,7 +46,7 @@ p { margin: 0; }
 /* The one button on each screen that moves the ride on. */
 button.call {
   height: auto;
-  min-width: 14rem;
+  min-width: min(14rem, 100%);
   min-height: 3.1rem;
   padding-inline: 1.75rem;
   border-radius: 2rem;
