@@ -17,7 +17,7 @@ It's written in Stet, whose pages are experimental. It has only been tried in Ch
 - At any browser font size from 9 to 36, the doorway is at least three quarters as wide as at the usual 16. Words that would squeeze the doorway, or the room that you frame, go above and below it.
 - Drag an edge, or Tab to it and use the arrow keys, with Shift for long steps. Escape undoes a drag that's under way.
 - Lengths are centimeters on the kitchen's wall. "Imagined" and "lost" are shares of the area that was shown. Whether you lean wide or tight is judged by your edges, since areas favor wide frames.
-- A link such as `?ride=1234` gives a friend the same kitchens, for as long as the generator isn't changed.
+- A link such as `?ride=1234` gives a friend the same kitchens, for as long as the generator isn't changed. If a link's `ride` names no ride, the lobby says so, that the kitchens are picked at random, and to check the link. It doesn't guess which was meant, and the random ride plays and is logged as usual.
 - Finished rides go in a logbook in your browser, which a reveal shows whenever it has an entry. A ride that's under way isn't saved, so the browser asks before it reloads or leaves the page, and the ride then starts over.
 
 ### Second looks
@@ -161,6 +161,7 @@ Pictures are compared by the mean colors of patches that are 3 to 10 cm across, 
 - That the page asks before it's left just while a ride is under way.
 - Which try is logged, warned of and noted, against a model on drawn moves of two tabs.
 - What a removal leaves, on drawn changes that another tab makes behind the question, and where the focus goes.
+- That a link gives the ride that it names or says that it can't, on generated links.
 - Which time a link picks, and the time in the reveal and the copied link.
 - Which of a class's lines count and why the others don't, against a model on generated lines, shuffled and repeated.
 - Every figure, dot, frame and verdict of the class page, against figures worked out by hand. That reads its markup, and not its pixels.

@@ -63,8 +63,8 @@ await inChromium(async (tab, fail) => {
     }
   }
 
-  await tab.visit("/?ride=801");
-  await sweep("in the lobby");
+  await tab.visit("/?ride=none");
+  await sweep("in a bad link's lobby");
   await tab.glimpse(() => sweep("on a floor"));
 
   // The room that she frames has words above and below it, so it may give way more, but not by half.

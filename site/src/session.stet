@@ -23,6 +23,8 @@ pub var is_repeat = false
 // A link such as ?ride=1234 gives a friend the same kitchens.
 fn linked_number() -> RideNumber? { RideNumber.of(try (try router.query("ride")).to_int()) }
 
+pub live is_link_wrong = router.query("ride") is not none and linked_number() is none
+
 fn random_number() -> RideNumber { 1 + Random.below(999_999) }
 
 pub fn start_new_ride() {

@@ -97,6 +97,7 @@ view Controls() {
   live glimpsed = session.current.glimpsed
   live is_moving = elevator.visit_next_floor.running
   live is_warned = elevator.is_in_lobby and session.is_ride_seen
+  live is_link_wrong = elevator.is_in_lobby and session.is_link_wrong
 
   fn go() {
     if @glimpsed == floors { return session.start_framing() }
@@ -105,6 +106,11 @@ view Controls() {
   }
 
   <div class="controls">
+    if @is_link_wrong {
+      <p id="link-warning" role="status">
+        "This link names no ride, so these kitchens are picked at random. Please check the link."
+      </p>
+    }
     if @is_warned {
       <p id="seen-warning" role="status">
         "You’ve seen this ride before, so it won’t go in your logbook."
@@ -115,7 +121,7 @@ view Controls() {
       autofocus
       class="primary call"
       aria-disabled={@is_moving}
-      aria-describedby={if @is_warned { "seen-warning" } else { none }}
+      aria-describedby={if @is_link_wrong { "link-warning" } else if @is_warned { "seen-warning" } else { none }}
       on.click={go()}
     >
       if @is_moving {

@@ -20,6 +20,7 @@ test "a bad link's ride plays and is logged as usual, and the next lobby says no
   tab = open_blank_tab()
   follow_link(tab, "/?ride=1234.")
   expect tab.is_visible(notice)
+  expect tab.attribute("Start the ride", "aria-describedby") == "link-warning"
   glimpse_next(tab)
   expect not tab.is_visible(notice)
   for _ in 0..4 { glimpse_next(tab) }
