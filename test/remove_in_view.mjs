@@ -36,4 +36,11 @@ await inChromium(async (tab, fail) => {
 
   for (const width of [700, 768, 815, 900]) await check(12, width);
   await check(9, 1280);
+
+  // The columns need 832 pixels, and the rows become cards under 48rem, so it's tried around both.
+  for (let fontSize = 9; fontSize <= 36; fontSize++) {
+    for (const width of [320, 768, 870, 900, 930, 1280, 2560, 54 * fontSize, 59 * fontSize]) {
+      await check(fontSize, width);
+    }
+  }
 });
