@@ -31,7 +31,7 @@ It's written in Stet, whose pages are experimental. It has only been tried in Ch
 - Each of the logbook's rows has a "Remove" button, for the mouse, touch and keys. It asks first, giving the row's name and its doors' time. The question says that this can't be undone, and to remove a ride because it was spoiled, and never for its result. Declining, or Escape, changes nothing.
 - Only the chosen ride goes, however the table is sorted, and whatever another tab saved while the question was open. Every other entry stays as it was. If the entry is no longer there, a yes removes nothing. An entry is known by all that it holds, so if another tab has cleared the logbook and logged that ride again with another result, the new entry stays.
 - The row goes from every tab, and for good. The rest keep their order and the chosen sort, and are numbered afresh from "Ride 1", oldest first. The sentences and shows of hands are theirs alone, and the focus stays in the logbook's part of the page.
-- No window needs a sideways scroll to reach Remove. The rows become cards in one that's too narrow for all the columns.
+- No window needs a sideways scroll to reach Remove, at any font size from 9 to 36. The rows become cards when there's no room for all the columns.
 - **A removed ride is still seen,** so it can't be ridden again for a better entry. A later try at it has nothing to hand in.
 - The ride that was just finished can be removed. Its reveal keeps its figures and pictures, and still hands it in, as it does after clearing.
 - If the browser can't save the change, the page says so, as it does for clearing. The row is then gone only from this tab, and is back after a reload.
@@ -161,6 +161,7 @@ Pictures are compared by the mean colors of patches that are 3 to 10 cm across, 
 - That the page asks before it's left just while a ride is under way.
 - Which try is logged, warned of and noted, against a model on drawn moves of two tabs.
 - What a removal leaves, on drawn changes that another tab makes behind the question, and where the focus goes.
+- That Remove is in view at each font size from 9 to 36, in nine widths from 320 pixels up.
 - That a link gives the ride that it names or says that it can't, on generated links.
 - Which time a link picks, and the time in the reveal and the copied link.
 - Which of a class's lines count and why the others don't, against a model on generated lines, shuffled and repeated.

@@ -37,9 +37,17 @@ await inChromium(async (tab, fail) => {
   for (const width of [700, 768, 815, 900]) await check(12, width);
   await check(9, 1280);
 
+  // A long logbook's scroll bar takes room from its columns.
+  const entries = Array.from({ length: 40 }, (_, i) => ({ ride: i + 1, shown: 9, imagined: 1, lost: 0, cutting: 8, clear: 8 }));
+  await tab.run((saved) => {
+    localStorage.setItem("logbook", saved);
+    dispatchEvent(new StorageEvent("storage", { key: "logbook", newValue: saved, storageArea: localStorage }));
+  }, JSON.stringify({ entries }));
+  await tab.waitFor('[aria-label="Remove Ride 40"]');
+
   // The columns need 832 pixels, and the rows become cards under 48rem, so it's tried around both.
   for (let fontSize = 9; fontSize <= 36; fontSize++) {
-    for (const width of [320, 768, 870, 900, 930, 1280, 2560, 54 * fontSize, 59 * fontSize]) {
+    for (const width of [320, 768, 870, 900, 920, 945, 1280, 2560, 54 * fontSize, 59 * fontSize]) {
       await check(fontSize, width);
     }
   }
