@@ -18,13 +18,14 @@ It's written in Stet, whose pages are experimental. It has only been tried in Ch
 - Drag an edge, or Tab to it and use the arrow keys, with Shift for long steps. Escape undoes a drag that's under way.
 - Lengths are centimeters on the kitchen's wall. "Imagined" and "lost" are shares of the area that was shown. Whether you lean wide or tight is judged by your edges, since areas favor wide frames.
 - A link such as `?ride=1234` gives a friend the same kitchens, for as long as the generator isn't changed. If a link's `ride` names no ride, the lobby says so, that the kitchens are picked at random, and to check the link. It doesn't guess which was meant, and the random ride plays and is logged as usual.
-- Finished rides go in a logbook in your browser, which a reveal shows whenever it has an entry. A ride that's under way isn't saved, so the browser asks before it reloads or leaves the page, and the ride then starts over.
+- Finished rides go in a logbook in your browser, which a reveal shows whenever it has an entry. A ride that's under way isn't saved, so the browser asks before it reloads or leaves the page, and the ride then starts over. Coming back by the browser's Back button may resume it instead.
 
 ### Second looks
 - A ride is seen once the doors begin to open on its first kitchen, once the class page shows its kitchens, or if it's in the logbook or was removed from it. Visiting the lobby doesn't count.
 - Only the try in which this browser first saw a ride is logged. That holds across reloads, closed tabs and two tabs at once, whichever finishes first.
 - A later try is played and revealed in full. The lobby warns that it won't be logged, and the reveal says that it wasn't.
 - Clearing the logbook forgets what was seen. A try that's under way in another tab stays the first or later one that it was, and its ride is still logged at most once.
+- **A first try can be made knowing the answers.** While it's under way, a second tab can play the same ride to its reveal. Clearing the logbook also makes a ride that was revealed a first try again.
 - **The page can't know what was seen where it couldn't save, or in another browser.** With storage full or blocked, a ride still plays to its reveal. Browsers also have no lock on this storage, so if two tabs open their doors within a few milliseconds, both may count as first, and the one that finishes sooner is logged.
 
 ### Removing a ride
@@ -42,6 +43,7 @@ It's written in Stet, whose pages are experimental. It has only been tried in Ch
 - The reveal says how long the doors were open, and each entry keeps that time. Entries from before times were kept show "not recorded".
 - No average mixes times. The logbook has a sentence for each time that has entries, in the order 1, 2, 4 seconds, not recorded.
 - Another time doesn't make it another ride.
+- **A glimpse can last longer than the time that's kept,** on a very slow device, or while the browser's question about leaving is open.
 
 ### Handing in
 - A first try's reveal asks for a name, and "Copy my result" copies one line: the ride's number, the seconds, the sixteen errors in centimeters and the name, with commas between. Errors go left, top, right, bottom, floor by floor, with a plain minus if too tight. If the browser refuses to copy, the line is shown.
