@@ -121,7 +121,9 @@ view Controls() {
       autofocus
       class="primary call"
       aria-disabled={@is_moving}
-      aria-describedby={if @is_link_wrong { "link-warning" } else if @is_warned { "seen-warning" } else { none }}
+      aria-describedby={
+        if @is_link_wrong { "link-warning" } else if @is_warned { "seen-warning" } else { none }
+      }
       on.click={go()}
     >
       if @is_moving {
