@@ -35,7 +35,7 @@ It's written in Stet, whose pages are experimental. It has only been tried in Ch
 - No window needs a sideways scroll to reach Remove, at any font size from 9 to 36. The rows become cards when there's no room for all the columns.
 - **A removed ride is still seen,** so it can't be ridden again for a better entry. A later try at it has nothing to hand in.
 - The ride that was just finished can be removed. Its reveal keeps its figures and pictures, and still hands it in, as it does after clearing.
-- If the browser can't save the change, the page says so, as it does for clearing. The row is then gone only from this tab, and is back after a reload.
+- If the browser can't save the change, the page says so, as it does for clearing. The row is then gone only from this tab. A reload brings it back, unless this tab has managed to save the logbook since.
 
 ### The doors' time
 - A copied link has the time that its ride was played at, as in `?ride=1234&doors=4`.
@@ -75,6 +75,13 @@ It's written in Stet, whose pages are experimental. It has only been tried in Ch
 Shared links depend on these, so leave them as they are.
 - "Room to err" means that each edge can go 40 cm either way. It doesn't call for more bare wall.
 - A cut through the end of a shelf is still a cut.
+
+### Limits
+- The notice of a failed save stays up in the next ride, and can cover part of the doorway.
+- A damaged logbook is set aside without a word.
+- A reload at the reveal of a ride that had no link loses the way to hand it in.
+- The reveal compares the two kinds of edge by their rounded averages, so it can differ from the class page by 1 cm.
+- With very large text on a phone, the reveal scrolls sideways.
 
 ## The rules that it keeps
 The tables below say what's proved. For all of their rules, three things are only tested:
