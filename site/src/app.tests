@@ -1,5 +1,5 @@
 import test_tabs { css, wait }
-import ./helpers { keep_frame, open_ride, reach_framing }
+import ./helpers { hurry_through, keep_frame, open_ride, reach_framing, reload }
 
 with test_tabs
 
@@ -53,11 +53,8 @@ test "random presses break none of the three parts" {
   set_time_limit(120s)
   tab = open_ride(4)
   part = each(1, 2, 3)
-  if part >= 2 { reach_framing(tab) }
-  if part == 3 {
-    for _ in 0..4 { keep_frame(tab) }
-  }
-
+  if part == 2 { reach_framing(tab) }
+  if part == 3 { hurry_through(tab) }
   tab.run_random_steps(30)
 }
 
@@ -66,8 +63,7 @@ test "the lobby and the reveal fit a narrow phone, and the reveal starts at its 
   tab = open_ride(4)
   tab.resize(320, 568)
   expect not tab.overflows_horizontally(css("html"))
-  reach_framing(tab)
-  for _ in 0..4 { keep_frame(tab) }
+  hurry_through(tab)
   expect not tab.overflows_horizontally(css("html"))
   expect tab.bounding_box(css("h1")).y >= 0.0
 }

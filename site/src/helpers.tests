@@ -4,7 +4,7 @@ import test_tabs { BrowserTab, css, open_blank_tab, wait }
 import ./rules/logbook { Entry, Logbook }
 import ./rules/look { Look }
 import ./rules/rect { Rect, Side }
-import ./rules/ride { Ride }
+import ./rules/ride { Ride, floors }
 
 // The bell is turned off, since sound would move every test from the simulated browser to Chromium.
 pub fn follow_link(tab: BrowserTab, link: Str) {
@@ -66,8 +66,11 @@ pub fn glimpse_next(tab: BrowserTab) {
   wait(6s)
 }
 
+// Every helper here chooses this time in the lobby, unless it's given another.
+const quickest = Look.glance
+
 // Takes all four glimpses, and goes on into the first whole kitchen.
-pub fn reach_framing(tab: BrowserTab, doors: Look = :glance) {
+pub fn reach_framing(tab: BrowserTab, doors: Look = quickest) {
   tab.click(doors.title)
   for _ in 0..4 {
     tab.click(css(".call"))
@@ -81,6 +84,11 @@ pub fn reach_framing(tab: BrowserTab, doors: Look = :glance) {
 pub fn keep_frame(tab: BrowserTab) {
   tab.click("That’s what I saw")
   wait(1s)
+}
+
+// Answers for all four kitchens, from the first, without moving an edge.
+pub fn keep_every_frame(tab: BrowserTab) {
+  for _ in 0..floors { keep_frame(tab) }
 }
 
 // Reads back a rectangle that's drawn as "M1 2H3V4H1z".
@@ -131,7 +139,7 @@ pub fn drag_frame(tab: BrowserTab, wanted: Rect) {
 }
 
 // Moves the frame's edges by the keyboard.
-fn set_frame(tab: BrowserTab, wanted: Rect) {
+fn key_in_frame(tab: BrowserTab, wanted: Rect) {
   for side in Side.all {
     distance = wanted.edge(side) - rect_drawn(tab, ".frame").edge(side)
     (back, forth) = if side.is_upright() { ("left", "right") } else { ("up", "down") }
@@ -157,28 +165,38 @@ pub fn hand_in(tab: BrowserTab, name: Str) -> Text? {
 
 pub fn every_edge(error: Int) -> [[Int; 4]; 4] { [[error; 4]; 4] }
 
-// Plays a ride from the lobby to the reveal.
-pub fn play_ride(tab: BrowserTab, number: Int, errors: [[Int; 4]], doors: Look = :glance) {
+// Plays from the lobby to the reveal. `in_room` is called in each whole kitchen, counting from 0,
+// before its frame is kept.
+pub fn play(tab: BrowserTab, in_room: fn(Int), doors: Look = quickest) {
   reach_framing(tab, doors: doors)
-  for floor, stop in Ride(number).stops {
-    (shown, error) = (stop.shown, errors[floor])
-    set_frame(tab, Rect {
+  for floor in 0..floors {
+    in_room(floor)
+    keep_frame(tab)
+  }
+}
+
+// Plays without moving an edge.
+pub fn hurry_through(tab: BrowserTab, doors: Look = quickest) {
+  play(tab, _ => {}, doors: doors)
+}
+
+// Plays the ride whose lobby is open, with these errors.
+pub fn play_by_keys(tab: BrowserTab, number: Int, errors: [[Int; 4]], doors: Look = quickest) {
+  stops = Ride(number).stops
+  play(tab, doors: doors, floor => {
+    (shown, error) = (stops[floor].shown, errors[floor])
+    key_in_frame(tab, Rect {
       left: shown.left - error[0],
       top: shown.top - error[1],
       right: shown.right + error[2],
       bottom: shown.bottom + error[3],
     })
-
-    keep_frame(tab)
-  }
+  })
 }
 
-// Follows a ride's link, and plays it by the mouse with every edge `error` cm too wide.
-pub fn take_ride(tab: BrowserTab, number: Int, error: Int, doors: Look = :usual) {
+// Follows a ride's link, and plays it with every edge `error` cm too wide.
+pub fn play_link_by_mouse(tab: BrowserTab, number: Int, error: Int, doors: Look = quickest) {
   follow_link(tab, "/?ride={number}")
-  reach_framing(tab, doors: doors)
-  for stop in Ride(number).stops {
-    drag_frame(tab, stop.shown.grown(error))
-    keep_frame(tab)
-  }
+  stops = Ride(number).stops
+  play(tab, floor => drag_frame(tab, stops[floor].shown.grown(error)), doors: doors)
 }

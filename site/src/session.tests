@@ -2,7 +2,8 @@
 import random
 import test_tabs { BrowserTab, css, open_blank_tab, role, wait }
 import ./helpers {
-  every_edge, follow_link, glimpse_next, logged, old_logbook, open_ride, play_ride, reload,
+  every_edge, follow_link, glimpse_next, keep_every_frame, logged, old_logbook, open_ride,
+  play_by_keys, reload,
 }
 
 with test_tabs
@@ -15,7 +16,7 @@ test "a ride that's reloaded after its first floor is revealed in full, and isn'
   glimpse_next(tab)
   reload(tab)
   was_warned = tab.is_visible(lobby_warning)
-  play_ride(tab, 1, every_edge(10))
+  play_by_keys(tab, 1, every_edge(10))
   expect tab.texts(css("h1")) == ["Your memory added 29% to what the doors showed, and lost 0%."]
   expect logged(tab) == []
   expect was_warned and tab.is_visible(reveal_note)
@@ -30,7 +31,7 @@ test "a reload in the lobby isn't a look, and another time doesn't make another 
   first_try = logged(tab)
   follow_link(tab, "/?ride=1&doors=4")
   expect tab.is_visible(lobby_warning)
-  play_ride(tab, 1, every_edge(10), doors: :long)
+  play_by_keys(tab, 1, every_edge(10), doors: :long)
   expect tab.is_visible(reveal_note)
   expect logged(tab) == first_try and first_try[0].doors == Look.usual
 }
@@ -55,7 +56,7 @@ test "a ride in an old logbook has been seen, and its entry is left alone" {
 test "a new entry keeps its sixteen errors, and an old one beside it has none" {
   tab = open_ride(1)
   tab.store(:local, "logbook", old_logbook)
-  play_ride(tab, 1, helpers.mixed_errors)
+  play_by_keys(tab, 1, helpers.mixed_errors)
   expect logged(tab)[0].errors is none
   expect logged(tab)[1].errors?.map(error => Int(error))
     == [32, 10, 5, -6, -8, 0, 20, 14, 12, 9, -40, 3, 25, -4, 18, 2]
@@ -149,7 +150,7 @@ fn finish(tab: BrowserTab, mark: Int) {
   tab.click("Revisit the kitchens")
   wait(1s)
   for _ in 0..mark { tab.press_in("Left edge", "left") }
-  for _ in 0..4 { helpers.keep_frame(tab) }
+  keep_every_frame(tab)
   expect tab.is_visible("Part three · The reveal")
 }
 

@@ -1,7 +1,7 @@
 import test_tabs { BrowserTab, css, open_tab }
 import ../helpers {
-  cutting_wins, hand_in, hands_shown, luck, mixed_errors, open_class, open_ride, paste, play_ride,
-  wide_wins,
+  cutting_wins, hand_in, hands_shown, luck, mixed_errors, open_class, open_ride, paste,
+  play_by_keys, wide_wins,
 }
 import ../rules/helpers as rules { line_for, nine_lines, nth_line }
 
@@ -26,7 +26,7 @@ const hands_of_nine: List<Text> = ["8 1 0 {wide_wins}", "7 0 2 {cutting_wins}"]
 test "the lobby and the reveal link to the class page, which starts empty" {
   tab = open_ride(1)
   expect tab.attribute("Pool a class’s results", "href") == "?class"
-  play_ride(tab, 1, mixed_errors)
+  play_by_keys(tab, 1, mixed_errors)
   expect tab.attribute("Pool a class’s results", "href") == "?class"
   class = open_tab(each("/?class", "/?ride=1&class="))
   expect class.is_visible("How to run a class") and tally_shown(class) == "There are no lines yet."
@@ -36,7 +36,7 @@ test "the lobby and the reveal link to the class page, which starts empty" {
 test "a copied result gets the figures that its reveal did" {
   set_time_limit(120s)
   player = open_ride(1)
-  play_ride(player, 1, mixed_errors, doors: :usual)
+  play_by_keys(player, 1, mixed_errors, doors: :usual)
   tab = open_class([hand_in(player, " Lee, Ann ") else panic("nothing was copied")])
   expect titles(tab) == ["Ride 1 at 2 seconds: 1 person"]
   expect rows(tab) == ["Lee, Ann | 23% | 9% | +13 cm | −1 cm"]

@@ -1,11 +1,11 @@
 import test_tabs { css }
-import ../helpers { mixed_errors, open_ride, play_ride }
+import ../helpers { mixed_errors, open_ride, play_by_keys }
 
 // In ride 1 the cutting edges are the top and bottom, right and bottom, left and top, and left and
 // right. With these errors they add up to 102 cm, and the clear ones to −10.
 test "the chart sorts each edge into its kind, and averages each kind" with test_tabs {
   tab = open_ride(1)
-  play_ride(tab, 1, mixed_errors)
+  play_by_keys(tab, 1, mixed_errors)
   expect tab.texts(css(".group-cutting li span")) == [
     "Floor 1, top", "Floor 1, bottom", "Floor 2, right", "Floor 2, bottom",
     "Floor 3, left", "Floor 3, top", "Floor 4, left", "Floor 4, right",

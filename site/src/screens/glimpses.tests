@@ -1,5 +1,7 @@
 import test_tabs { BrowserTab, becomes_true, css, open_blank_tab, open_tab, wait }
-import ../helpers { follow_link, glimpse_next, keep_frame, open_ride, things_drawn, time_picked }
+import ../helpers {
+  follow_link, glimpse_next, keep_every_frame, open_ride, things_drawn, time_picked,
+}
 import ../rules/ride { Ride }
 
 with test_tabs
@@ -85,7 +87,7 @@ test "a time that's chosen over a link's holds on each floor, in the reveal and 
 
   tab.click("Revisit the kitchens")
   wait(1s)
-  for _ in 0..4 { keep_frame(tab) }
+  keep_every_frame(tab)
   expect tab.is_visible("The doors were open for 1 second on each floor.")
   tab.click("Copy this ride for a friend")
   expect (tab.copied() else "").ends_with("/?ride=7&doors=1")

@@ -1,7 +1,7 @@
 import test_tabs { BrowserTab, css, open_blank_tab }
 import ../helpers {
-  every_edge, follow_link, glimpse_next, hand_in, keep_frame, lee_line, mixed_errors, old_logbook,
-  open_ride, play_ride, reach_framing, reload,
+  every_edge, follow_link, glimpse_next, hand_in, hurry_through, keep_every_frame, lee_line,
+  mixed_errors, old_logbook, open_ride, play_by_keys, reach_framing, reload,
 }
 
 with test_tabs
@@ -13,13 +13,8 @@ const too_early = "There’s nothing to hand in. Your first try at this ride was
 
 fn lees_reveal() -> BrowserTab {
   tab = open_ride(1)
-  play_ride(tab, 1, mixed_errors, doors: :usual)
+  play_by_keys(tab, 1, mixed_errors, doors: :usual)
   tab
-}
-
-fn hurry_through(tab: BrowserTab) {
-  reach_framing(tab)
-  for _ in 0..4 { keep_frame(tab) }
 }
 
 fn status(tab: BrowserTab) -> Text { tab.texts(css("#hand-in-status")).join("") }
@@ -49,7 +44,7 @@ test "a later try's lobby and reveal hand in the first try, at its own time" {
   tab = open_blank_tab()
   follow_link(tab, "/?ride=1&doors=4")
   expect tab.texts(css(".offer")) == [logged_offer] and hand_in(tab, "Lee, Ann") == lee_line
-  play_ride(tab, 1, every_edge(0), doors: :long)
+  play_by_keys(tab, 1, every_edge(0), doors: :long)
   tab.click("Copy this ride for a friend")
   tab.click("Copy my result")
   expect tab.texts(css(".offer")) == [logged_offer] and tab.copied() == lee_line
@@ -99,7 +94,7 @@ test "a later try that finishes sooner has the first try to hand in once that's 
   hurry_through(second)
   expect has_nothing_to_hand_in(second, none_logged)
   for _ in 0..4 { glimpse_next(first) }
-  for _ in 0..4 { keep_frame(first) }
+  keep_every_frame(first)
   line = hand_in(first, "Bo") else panic("nothing was copied")
   expect line.starts_with("1,2,") and hand_in(second, "Cy") == line.replace("Bo", "Cy")
 }
@@ -110,14 +105,14 @@ test "two tries that both counted as first hand in the one that was logged" {
   reach_framing(tab)
   tab.store(:local, "seen", none)
   _ = lees_reveal()
-  for _ in 0..4 { keep_frame(tab) }
+  keep_every_frame(tab)
   expect tab.texts(css(".offer")) == [logged_offer] and hand_in(tab, "Lee, Ann") == lee_line
 }
 
 test "a first try that couldn't be saved is still handed in" {
   tab = open_ride(1)
   tab.set_storage_full(true)
-  play_ride(tab, 1, mixed_errors, doors: :usual)
+  play_by_keys(tab, 1, mixed_errors, doors: :usual)
   expect tab.stored(:local, "logbook") is none and hand_in(tab, "Lee, Ann") == lee_line
 }
 

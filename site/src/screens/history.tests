@@ -1,7 +1,7 @@
 import test_tabs { BrowserTab, css, open_blank_tab }
 import ../helpers {
-  hands_shown, luck, wide_wins, mixed_errors, old_logbook, open_ride, play_ride, sentence,
-  take_ride,
+  hands_shown, luck, wide_wins, mixed_errors, old_logbook, open_ride, play_by_keys, sentence,
+  play_link_by_mouse,
 }
 import ../rules/look { Look }
 
@@ -10,7 +10,7 @@ with test_tabs
 fn tab_with_logbook(saved: Str) -> BrowserTab {
   tab = open_ride(1)
   tab.store(:local, "logbook", saved)
-  play_ride(tab, 1, mixed_errors)
+  play_by_keys(tab, 1, mixed_errors)
   tab
 }
 
@@ -28,7 +28,7 @@ test "the logbook lists the newest ride first, and averages over those with one 
 test "a lone ride has a logbook, and a reveal with no entry says how to start one" {
   set_time_limit(120s)
   tab = open_ride(1)
-  play_ride(tab, 1, mixed_errors)
+  play_by_keys(tab, 1, mixed_errors)
   expect tab.texts(css(".rides td:first-child")) == ["Ride 1"]
   expect not tab.has_text(css(".history"), "Ride again to start a logbook")
   tab.store(:local, "logbook", none)
@@ -41,7 +41,7 @@ test "each time has its own sentence, and an old entry keeps its figures" {
   tab = open_blank_tab()
   tab.store(:local, "logbook", old_logbook)
   for (number, doors, error) in [(3, Look.long, 20), (1, Look.usual, 10), (2, Look.usual, -5)] {
-    take_ride(tab, number, error, doors: doors)
+    play_link_by_mouse(tab, number, error, doors: doors)
   }
 
   expect tab.texts(css(".overall")) == [
@@ -64,7 +64,7 @@ test "five rides that are too wide could be luck, and a sixth wins, apart from a
   tab.store(:local, "logbook", old_logbook)
   old_hands: List<Text> = ["0 1 0 {luck}", "1 0 0 {luck}"]
   for number in 1..=6 {
-    take_ride(tab, number, 10)
+    play_link_by_mouse(tab, number, 10)
     verdict = if number < 6 { luck } else { wide_wins }
     expect hands_shown(tab, ".rides")
       == ["{number} 0 0 {verdict}", "0 0 {number} {luck}"] + old_hands
@@ -106,10 +106,10 @@ test "the Doors column doesn't cut its words short" {
 test "a second try at a ride isn't logged, even if both were under way at once" {
   set_time_limit(120s)
   (first, second) = (open_ride(1), open_ride(1))
-  play_ride(first, 1, mixed_errors)
+  play_by_keys(first, 1, mixed_errors)
   saved = first.stored(:local, "logbook")
   expect saved is not none and not first.has_text(css(".history"), "seen this ride before")
-  play_ride(second, 1, mixed_errors.reversed())
+  play_by_keys(second, 1, mixed_errors.reversed())
   expect second.has_text(css(".history"), "seen this ride before")
   expect second.stored(:local, "logbook") == saved
 }
@@ -142,6 +142,6 @@ test "a damaged logbook doesn't spoil the reveal" {
 test "a full disk doesn't spoil the reveal" {
   tab = open_ride(1)
   tab.set_storage_full(true)
-  play_ride(tab, 1, mixed_errors)
+  play_by_keys(tab, 1, mixed_errors)
   expect tab.has_text(css("h1"), "added 23%")
 }

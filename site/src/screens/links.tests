@@ -1,6 +1,6 @@
 // A link gives the ride that it names, or says that it can't.
 import test_tabs { open_blank_tab, open_tab }
-import ../helpers { follow_link, glimpse_next, keep_frame, logged }
+import ../helpers { follow_link, glimpse_next, keep_every_frame, logged }
 
 with test_tabs
 
@@ -24,7 +24,7 @@ test "a bad link's ride plays and is logged as usual, and the next lobby says no
   glimpse_next(tab)
   expect not tab.is_visible(notice)
   for _ in 0..4 { glimpse_next(tab) }
-  for _ in 0..4 { keep_frame(tab) }
+  keep_every_frame(tab)
   [entry] = logged(tab) else panic("it wasn't logged once")
   expect entry.ride != 1234
   tab.click("Ride again, with new kitchens")

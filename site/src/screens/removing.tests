@@ -3,7 +3,8 @@ import json
 import random
 import test_tabs { BrowserTab, css, open_blank_tab, role, wait }
 import ../helpers {
-  hands_shown, logged, luck, old_logbook, rect_drawn, sentence, take_ride, things_drawn, wide_wins,
+  hands_shown, logged, luck, old_logbook, rect_drawn, sentence, play_link_by_mouse, things_drawn,
+  wide_wins,
 }
 import ../rules/logbook { Entry, Logbook }
 import ../rules/ride { RideNumber }
@@ -11,7 +12,9 @@ import ../rules/ride { RideNumber }
 with test_tabs
 
 fn play_the_three(tab: BrowserTab) {
-  for (number, error) in [(11, 10), (12, -20), (13, 4)] { take_ride(tab, number, error) }
+  for (number, error) in [(11, 10), (12, -20), (13, 4)] {
+    play_link_by_mouse(tab, number, error, doors: :usual)
+  }
 }
 
 fn the_three() -> BrowserTab {
@@ -47,7 +50,7 @@ test "a removed ride leaves the rows, the sentence and the shows of hands, and s
   expect hands_shown(tab, ".rides") == ["2 0 0 {luck}", "0 0 2 {luck}"]
   tab.close()
   next = open_blank_tab()
-  take_ride(next, 14, 1)
+  play_link_by_mouse(next, 14, 1, doors: :usual)
   expect has_one_sentence(next, "3 rides", "+5 cm")
 }
 
@@ -81,7 +84,7 @@ test "the chosen row goes from a sorted table, which stays sorted" {
 test "removing the ride that was just finished changes the verdict, and nothing of its reveal" {
   set_time_limit(5m)
   tab = open_blank_tab()
-  for number in 11..=16 { take_ride(tab, number, 10) }
+  for number in 11..=16 { play_link_by_mouse(tab, number, 10) }
   expect hands_shown(tab, ".rides")[0] == "6 0 0 {wide_wins}"
   above = css(".reveal > :not(.history)")
   (words, things) = (tab.texts(above), things_drawn(tab, "figure"))
@@ -96,9 +99,9 @@ test "removing the ride that was just finished changes the verdict, and nothing 
 test "a time with no rides left loses its sentence, and the last ride takes the logbook with it" {
   set_time_limit(5m)
   tab = open_blank_tab()
-  take_ride(tab, 11, 10)
+  play_link_by_mouse(tab, 11, 10, doors: :usual)
   expect rows(tab) == ["Ride 1 +10 cm"]
-  take_ride(tab, 12, -20, doors: :long)
+  play_link_by_mouse(tab, 12, -20, doors: :long)
   expect tab.count(css(".overall")) == 2
   tab.click("Remove Ride 2")
   expect tab.is_visible("Remove Ride 2, at 4 seconds?")
@@ -113,7 +116,7 @@ test "the question says if a time wasn't recorded, and the page says if a remova
   set_time_limit(120s)
   tab = open_blank_tab()
   tab.store(:local, "logbook", old_logbook)
-  take_ride(tab, 11, 10)
+  play_link_by_mouse(tab, 11, 10)
   saved = logged(tab)
   tab.set_storage_full(true)
   tab.click("Remove Ride 1")
@@ -131,11 +134,11 @@ test "a removed ride is still seen, so a second look isn't logged or handed in" 
   (name, number, left) = each(("Ride 1", 77, 11), ("Ride 2", 11, 77))
   tab = open_blank_tab()
   tab.store(:local, "logbook", old_logbook)
-  take_ride(tab, 11, 10)
+  play_link_by_mouse(tab, 11, 10)
   remove(tab, name)
   tab.visit("/?ride={number}")
   expect tab.is_visible(lobby_warning)
-  take_ride(tab, number, 1)
+  play_link_by_mouse(tab, number, 1)
   expect logged(tab).map(entry => entry.ride) == [left]
   expect tab.has_text(css(".offer"), "nothing to hand in")
 }
@@ -143,9 +146,9 @@ test "a removed ride is still seen, so a second look isn't logged or handed in" 
 test "a yes after another tab has cleared the logbook leaves the ride forgotten" {
   set_time_limit(120s)
   (first, second) = (open_blank_tab(), open_blank_tab())
-  take_ride(first, 11, 10)
+  play_link_by_mouse(first, 11, 10)
   first.click("Remove Ride 1")
-  take_ride(second, 12, -20)
+  play_link_by_mouse(second, 12, -20)
   second.click("Clear the logbook")
   second.click("Clear it")
   first.click("Remove it")
@@ -162,7 +165,7 @@ test "a yes removes the ride that was asked about, or nothing, whatever another 
   )
   (first, second) = (the_three(), open_blank_tab())
   first.click("Remove Ride 2")
-  take_ride(second, 14, 1)
+  play_link_by_mouse(second, 14, 1, doors: :usual)
   remove(second, removed_there)
   first.click("Remove it")
   for tab in [first, second] {
@@ -185,7 +188,7 @@ fn save(tab: BrowserTab, entries: List<Entry>, is_heard: Bool = true) {
 test "whatever is saved behind the question, heard or not, a yes takes out just the chosen entry" {
   set_time_limit(5m)
   tab = open_blank_tab()
-  take_ride(tab, 11, 10)
+  play_link_by_mouse(tab, 11, 10)
   tab.click("Cutting edges")
   var rng = random.new(1)
   for _ in 0..24 {
@@ -212,7 +215,7 @@ test "whatever is saved behind the question, heard or not, a yes takes out just 
 test "declining leaves the focus in the logbook, though another tab has removed the row" {
   set_time_limit(120s)
   tab = open_blank_tab()
-  take_ride(tab, 11, 10)
+  play_link_by_mouse(tab, 11, 10)
   for left in [1, 0] {
     save(tab, [entry_of(1), entry_of(2)])
     tab.press_in("Remove Ride 2", "enter")
@@ -251,7 +254,7 @@ fn are_buttons_within(tab: BrowserTab, width: Int) -> Bool {
 test "no window needs a sideways scroll to reach Remove" {
   set_time_limit(120s)
   tab = open_blank_tab()
-  take_ride(tab, 11, 10)
+  play_link_by_mouse(tab, 11, 10)
   for width in [320, 660, 768, 840, 890, 928, 929, 1280] {
     tab.resize(width, 800)
     expect are_buttons_within(tab, width)
@@ -261,7 +264,7 @@ test "no window needs a sideways scroll to reach Remove" {
 test "the keys reach the far end of a long logbook, whose rows are only drawn in view" {
   set_time_limit(120s)
   tab = open_blank_tab()
-  take_ride(tab, 11, 10)
+  play_link_by_mouse(tab, 11, 10)
   entries = List.filled_by(60, i => entry_of(i + 1))
   save(tab, entries)
   tab.resize(each(390, 1280), 800)
@@ -277,7 +280,7 @@ test "a removal keeps a ride that there had been no room to save" {
   tab = open_blank_tab()
   save(tab, [entry_of(1), entry_of(2)])
   tab.set_storage_full(true)
-  take_ride(tab, 11, 10)
+  play_link_by_mouse(tab, 11, 10)
   tab.set_storage_full(false)
   remove(tab, "Ride 1")
   expect logged(tab).map(entry => entry.ride) == [2, 11]

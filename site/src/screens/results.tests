@@ -1,7 +1,5 @@
 import test_tabs { BrowserTab, css }
-import ../helpers {
-  keep_frame, mixed_errors, open_ride, play_ride, reach_framing, rect_drawn, things_drawn,
-}
+import ../helpers { hurry_through, mixed_errors, open_ride, play_by_keys, rect_drawn, things_drawn }
 import ../rules/rect { Rect }
 import ../rules/ride { Ride }
 
@@ -11,7 +9,7 @@ with test_tabs
 // 160 × 120 and 148 × 111 cm. The first has its top left corner at (161, 118).
 fn finished_tab(errors: [[Int; 4]]) -> BrowserTab {
   tab = open_ride(1)
-  play_ride(tab, 1, errors)
+  play_by_keys(tab, 1, errors)
   tab
 }
 
@@ -103,8 +101,7 @@ test "a perfect ride has nothing to tint" {
 
 test "a player who never moves an edge isn't told that their memory leans" {
   tab = open_ride(each(1, 2, 3))
-  reach_framing(tab)
-  for _ in 0..4 { keep_frame(tab) }
+  hurry_through(tab)
   expect tab.has_text(css("header .lead"), "you didn’t lean either way")
   expect tab.texts(css(".mean")) == ["0 cm on average", "0 cm on average"]
 }

@@ -1,35 +1,33 @@
 import test_tabs { BrowserTab, css, open_blank_tab, role }
-import ../helpers { follow_link, keep_frame, open_ride, reach_framing, rect_drawn, time_picked }
+import ../helpers { follow_link, hurry_through, open_ride, play, rect_drawn, time_picked }
 import ../rules/look { Look }
+import ../rules/rect { Rect }
 
 with test_tabs
 
 // Plays without moving an edge, and returns where each frame started.
-fn hurry_through(tab: BrowserTab) -> List<Text> {
-  reach_framing(tab)
-  List.filled_by(4, _ => {
-    frame = tab.attribute(css(".frame"), "d") else panic("there's no frame")
-    keep_frame(tab)
-    frame
-  })
+fn starting_frames(tab: BrowserTab) -> List<Rect> {
+  var frames = List<Rect>()
+  play(tab, _ => frames.push(rect_drawn(tab, ".frame")))
+  frames
 }
 
 test "riding again starts in the lobby, with other kitchens and an address that names no ride" {
   set_time_limit(120s)
   tab = open_ride(1)
-  first = hurry_through(tab)
+  first = starting_frames(tab)
   tab.click("Ride again, with new kitchens")
   expect tab.is_visible("Start the ride") and tab.texts(css(".floor-lamp.lit")) == ["L"]
   expect tab.count(css(".decor-cream")) == 1 and tab.address() == "/"
-  expect hurry_through(tab) != first
+  expect starting_frames(tab) != first
 }
 
 test "the copied link gives a friend the same ride and time, from its start" {
   set_time_limit(120s)
   tab = open_ride(1)
-  _ = hurry_through(tab)
+  hurry_through(tab)
   tab.click("Ride again, with new kitchens")
-  frames = hurry_through(tab)
+  frames = starting_frames(tab)
   tab.click("Copy this ride for a friend")
   expect tab.has_text(css(".what-next"), "Copied.")
   expect tab.texts(css(".address")) == [tab.copied() else "nothing"]
@@ -37,14 +35,13 @@ test "the copied link gives a friend the same ride and time, from its start" {
   friend = open_blank_tab(browser: "friend")
   follow_link(friend, "/?{query else panic("the link has no query")}")
   expect time_picked(friend) == ["1 second"]
-  expect hurry_through(friend) == frames
+  expect starting_frames(friend) == frames
 }
 
 test "the reveal, the link and the next ride each have the time that was played at" {
   (doors, seconds) = each((Look.usual, 2), (Look.long, 4))
   tab = open_ride(1234)
-  reach_framing(tab, doors: doors)
-  for _ in 0..4 { keep_frame(tab) }
+  hurry_through(tab, doors: doors)
   expect tab.is_visible("The doors were open for {seconds} seconds on each floor.")
   tab.click("Copy this ride for a friend")
   expect (tab.copied() else "").ends_with("/?ride=1234&doors={seconds}")
@@ -61,8 +58,7 @@ RefusingCopier is Copier {
 test "a browser that refuses to copy gets the whole link, and no word of Copied"
     with Copier = RefusingCopier {} {
   tab = open_ride(7)
-  reach_framing(tab, doors: :long)
-  for _ in 0..4 { keep_frame(tab) }
+  hurry_through(tab, doors: :long)
   tab.click("Copy this ride for a friend")
   expect tab.texts(css(".what-next .note"))
     == ["This browser wouldn’t copy the link. Here it is, to copy by hand."]
@@ -71,7 +67,7 @@ test "a browser that refuses to copy gets the whole link, and no word of Copied"
 
 test "a copy that fails takes back an earlier Copied" with Copier = RefusingCopier {} {
   tab = open_ride(7)
-  _ = hurry_through(tab)
+  hurry_through(tab)
   Copier.write.answer_next(:written)
   tab.click("Copy this ride for a friend")
   expect tab.has_text(css(".what-next"), "Copied.")

@@ -1,9 +1,8 @@
 // Lets a test see what the player sees, by reading the pixels of Chromium's screenshots. They're
 // left in tmp/screenshots, to look at when a test fails.
 import test_tabs { BoundingBox, BrowserTab, css }
-import ../helpers { drag_frame, keep_frame, open_ride, reach_framing }
+import ../helpers { drag_frame, open_ride, play }
 import ../rules/rect { Rect, Side }
-import ../rules/ride { floors }
 import ../rules/room
 
 // screenshots.mjs answers this.
@@ -130,11 +129,11 @@ pub fn whole_rooms(number: Int, name: Str) -> List<Picture> {
 
   // This draws the room at two pixels to the centimeter.
   tab.resize(1280, 910)
-  reach_framing(tab)
-  List.filled_by(floors, floor => {
+  var rooms = List<Picture>()
+  play(tab, floor => {
     drag_frame(tab, room.whole)
-    picture = photograph(tab, "{name}-room-{floor + 1}", painted_box(tab, ".editor"), room.whole)
-    keep_frame(tab)
-    picture
+    rooms.push(photograph(tab, "{name}-room-{floor + 1}", painted_box(tab, ".editor"), room.whole))
   })
+
+  rooms
 }

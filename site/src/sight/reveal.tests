@@ -1,5 +1,5 @@
 import test_tabs { BoundingBox, BrowserTab, css, wait }
-import ../helpers { drag_frame, keep_frame, open_ride, reach_framing }
+import ../helpers { drag_frame, open_ride, play }
 import ../rules/rect { Rect, Side }
 import ../rules/ride { Ride }
 import ../rules/room
@@ -32,12 +32,7 @@ const answers = [
 fn revealed_tab(width: Int) -> BrowserTab {
   tab = open_ride(2)
   tab.resize(width, 800)
-  reach_framing(tab)
-  for answer in answers {
-    drag_frame(tab, answer)
-    keep_frame(tab)
-  }
-
+  play(tab, floor => drag_frame(tab, answers[floor]))
   tab.resize(width, 2000)
   wait(2s)
   tab
