@@ -1,10 +1,13 @@
 // Steps that the page's tests share.
 import json
 import test_tabs { BrowserTab, css, open_blank_tab, wait }
+import ./rules/decor
 import ./rules/logbook { Entry, Logbook }
 import ./rules/look { Look }
 import ./rules/rect { Rect, Side }
 import ./rules/ride { Ride, floors }
+import ./rules/stop { Stop }
+import ./screens/what_next { Copier }
 
 // The bell is turned off, since sound would move every test from the simulated browser to Chromium.
 pub fn follow_link(tab: BrowserTab, link: Str) {
@@ -55,11 +58,34 @@ pub fn hands_shown(tab: BrowserTab, within: Str) -> List<Text> {
   tab.texts(css("{within} .counts b, {within} .verdict")).chunks(4).map(parts => parts.join(" "))
 }
 
+pub const lobby_warning = "You’ve seen this ride before, so it won’t go in your logbook."
 pub const luck = "That could be luck."
 pub const wide_wins = "Too wide wins, by more than luck would explain."
 pub const cutting_wins = "The cutting edges win, by more than luck would explain."
 
 pub fn time_picked(tab: BrowserTab) -> List<Text> { tab.texts(css(`[aria-pressed="true"]`)) }
+
+// How many of the ride's kitchens are drawn. The lobby's sample kitchen is told apart by its decor,
+// which no ride's kitchen has.
+pub fn kitchens_showing(tab: BrowserTab) -> Int {
+  tab.count(css(".scene:not(.decor-{decor.lobby.name})"))
+}
+
+pub fn is_fully_open(tab: BrowserTab) -> Bool {
+  style = tab.attribute(css("#cabin > svg"), "style") else ""
+  style.replace(" ", "").replace(";", "") == "--opening:1" and kitchens_showing(tab) == 1
+}
+
+// Watches the doors for eight seconds, and counts the tenths for which they stand open.
+pub fn tenths_open(tab: BrowserTab) -> Int {
+  var tenths = 0
+  for _ in 0..80 {
+    wait(100ms)
+    if is_fully_open(tab) { tenths += 1 }
+  }
+
+  tenths
+}
 
 pub fn glimpse_next(tab: BrowserTab) {
   tab.click(css(".call"))
@@ -114,6 +140,14 @@ pub fn things_drawn(tab: BrowserTab, picture: Str) -> List<Text> {
   })
 }
 
+// `drawn` has all of the kitchen's things and no others, each of its kind and in its place.
+pub fn expect_things(drawn: [Text], stop: Stop) {
+  expect drawn.size == stop.things.size
+  for i, thing in stop.things {
+    expect drawn[i].starts_with("{thing.kind.name} {thing.left} {thing.top} ")
+  }
+}
+
 // Presses 3 cm outside the middle of an edge, and returns that point.
 pub fn press_edge(tab: BrowserTab, side: Side) -> (F64, F64) {
   line = rect_drawn(tab, ".frame").grown(3).line(side)
@@ -161,6 +195,12 @@ pub fn hand_in(tab: BrowserTab, name: Str) -> Text? {
   tab.type("Your name", name)
   tab.click("Copy my result")
   tab.copied()
+}
+
+pub data RefusingCopier {}
+
+pub RefusingCopier is Copier {
+  fn write(self, _text: Str) -> Copier.write { :refused }
 }
 
 pub fn every_edge(error: Int) -> [[Int; 4]; 4] { [[error; 4]; 4] }

@@ -2,13 +2,12 @@
 import random
 import test_tabs { BrowserTab, css, open_blank_tab, role, wait }
 import ./helpers {
-  every_edge, follow_link, glimpse_next, keep_every_frame, logged, old_logbook, open_ride,
-  play_by_keys, reload,
+  every_edge, follow_link, glimpse_next, keep_every_frame, kitchens_showing, lobby_warning, logged,
+  old_logbook, open_ride, play_by_keys, reload,
 }
 
 with test_tabs
 
-const lobby_warning = "You’ve seen this ride before, so it won’t go in your logbook."
 const reveal_note = "You’d seen this ride before, so this try isn’t in your logbook."
 
 test "a ride that's reloaded after its first floor is revealed in full, and isn't logged" {
@@ -215,7 +214,7 @@ test "whatever two tabs do, just the try that first showed a ride is logged" {
 test "a ride is seen from the frame in which its first kitchen is drawn, and no sooner" {
   (tab, other) = (open_ride(1), open_ride(1))
   tab.click("Start the ride")
-  while tab.count(css(".scene:not(.decor-cream)")) == 0 {
+  while kitchens_showing(tab) == 0 {
     expect not other.is_visible(lobby_warning)
     wait(100ms)
   }

@@ -17,6 +17,9 @@ export const windows = [
   [1440, 900], [1920, 1080],
 ];
 
+// One of the ride's kitchens. The lobby's sample kitchen is cream, and no ride's kitchen is.
+const rideKitchen = ".doorway .scene:not(.decor-cream)";
+
 const patience = 60_000;
 const types = { ".html": "text/html", ".js": "text/javascript", ".css": "text/css" };
 
@@ -58,10 +61,10 @@ function connect(chromium) {
 
 // Runs in the page. Each frame comes at once and counts as a tenth of a second, but none comes while
 // a kitchen is being glimpsed, until `letDoorsShut` is called.
-function controlFrames() {
+function controlFrames(kitchen) {
   let [now, isHolding] = [0, true];
   const frame = (draw) => {
-    if (!document.querySelector(".doorway .scene:not(.decor-cream)")) isHolding = true;
+    if (!document.querySelector(kitchen)) isHolding = true;
     else if (isHolding) return setTimeout(frame, 5, draw);
     draw((now += 100));
   };
@@ -116,7 +119,7 @@ class Tab {
   // Calls the next floor, and keeps its doors from shutting until `look` is done.
   async glimpse(look = () => {}) {
     await this.call();
-    await this.waitFor(".doorway .scene:not(.decor-cream)");
+    await this.waitFor(rideKitchen);
     await look();
     await this.run(() => window.letDoorsShut());
     await this.waitFor(".call:not([aria-disabled=true])");
@@ -140,7 +143,7 @@ export async function inChromium(test) {
     const { sessionId } = await command("Target.attachToTarget", { targetId, flatten: true });
     const send = (method, params) => command(method, params, sessionId);
     await send("Page.enable");
-    await send("Page.addScriptToEvaluateOnNewDocument", { source: `(${controlFrames})()` });
+    await send("Page.addScriptToEvaluateOnNewDocument", { source: `(${controlFrames})(${JSON.stringify(rideKitchen)})` });
     await test(new Tab(send, `http://127.0.0.1:${server.address().port}`), (why) => failures.push(why));
   } finally {
     // Its whole group is ended, since a helper that outlived it could still write to the profile.

@@ -1,5 +1,7 @@
 import test_tabs { css }
-import ../helpers { lee_line, old_logbook, open_class, open_ride, rect_drawn, reload, things_drawn }
+import ../helpers {
+  expect_things, lee_line, old_logbook, open_class, open_ride, rect_drawn, reload, things_drawn,
+}
 import ../rules/helpers as rules { line_for, nine_lines }
 import ../rules/rect { Rect }
 import ../rules/ride { Ride }
@@ -23,11 +25,7 @@ test "showing the kitchens makes their ride seen, and nothing else is saved" {
     expect rect_drawn(tab, "{figure(i + 1)} .shown") == stop.shown
     expect tab.count(css("{figure(i + 1)} .framed")) == 9
     expect rect_drawn(tab, "{figure(i + 1)} .framed:last-child") == stop.shown.grown(-40)
-    drawn = things_drawn(tab, figure(i + 1))
-    expect drawn.size == stop.things.size
-    for at, thing in stop.things {
-      expect drawn[at].starts_with("{thing.kind.name} {thing.left} {thing.top} ")
-    }
+    expect_things(things_drawn(tab, figure(i + 1)), stop)
   }
 
   reload(lobby)

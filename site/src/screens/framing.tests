@@ -1,5 +1,7 @@
 import test_tabs { BrowserTab, css, wait }
-import ../helpers { keep_frame, open_ride, press_edge, reach_framing, rect_drawn, things_drawn }
+import ../helpers {
+  expect_things, keep_frame, open_ride, press_edge, reach_framing, rect_drawn, things_drawn,
+}
 import ../rules/rect { Rect, Side }
 import ../rules/ride { Ride }
 
@@ -29,13 +31,9 @@ test "every thing is drawn in the whole room just where it was in the glimpse" {
   tab.click("Revisit the kitchens")
   wait(1s)
   for floor, stop in Ride(2).stops {
+    expect_things(glimpses[floor], stop)
     expect things_drawn(tab, ".room") == glimpses[floor]
-      and glimpses[floor].size == stop.things.size
     expect things_drawn(tab, ".close-up") == glimpses[floor]
-    for i, thing in stop.things {
-      expect glimpses[floor][i].starts_with("{thing.kind.name} {thing.left} {thing.top} ")
-    }
-
     expect tab.texts(css("h1")) == ["What did you see of the {stop.decor.name} kitchen?"]
     expect frame_of(tab) == stop.first_frame().rect
     keep_frame(tab)

@@ -1,27 +1,8 @@
 import test_tabs { BrowserTab, becomes_true, css, open_blank_tab, open_tab, wait }
-import ../helpers {
-  follow_link, glimpse_next, keep_every_frame, open_ride, things_drawn, time_picked,
-}
+import ../helpers { glimpse_next, is_fully_open, open_ride, tenths_open }
 import ../rules/ride { Ride }
 
 with test_tabs
-
-fn is_fully_open(tab: BrowserTab) -> Bool {
-  style = tab.attribute(css("#cabin > svg"), "style") else ""
-  style.replace(" ", "").replace(";", "") == "--opening:1"
-    and tab.count(css(".scene:not(.decor-cream)")) == 1
-}
-
-// Watches the doors for eight seconds, and counts the tenths for which they stand open.
-fn tenths_open(tab: BrowserTab) -> Int {
-  var tenths = 0
-  for _ in 0..80 {
-    wait(100ms)
-    if is_fully_open(tab) { tenths += 1 }
-  }
-
-  tenths
-}
 
 test "each floor shows just its view, and nothing is behind the doors between floors" {
   tab = open_ride(1)
@@ -47,52 +28,6 @@ test "the doors stay open for as long as was chosen" {
   tab.click("Start the ride")
   expect tenths <= tenths_open(tab) <= tenths + 3
   expect not tab.is_visible(choice)
-}
-
-test "a link picks the doors' time, with or without a ride" {
-  (doors, title) = each(("1", "1 second"), ("2", "2 seconds"), ("4", "4 seconds"))
-  expect time_picked(open_tab("/?{each("", "ride=7&", "ride=soup&")}doors={doors}")) == [title]
-}
-
-test "any other time in a link, or none, gives 2 seconds" {
-  doors = each("", "&doors=3", "&doors=long", "&doors=", "&doors=04", "&doors=%2B4", "&doors=4s")
-  expect time_picked(open_tab("/?ride=7{doors}")) == ["2 seconds"]
-}
-
-test "a link's time doesn't change its kitchens" {
-  tab = open_blank_tab()
-  follow_link(tab, "/?ride=7{each("", "&doors=3", "&doors=long", "&doors=4")}")
-  for stop in Ride(7).stops {
-    tab.click(css(".call"))
-    wait(3s)
-    drawn = things_drawn(tab, ".doorway")
-    expect drawn.size == stop.things.size
-    for i, thing in stop.things {
-      expect drawn[i].starts_with("{thing.kind.name} {thing.left} {thing.top} ")
-    }
-
-    wait(5s)
-  }
-}
-
-test "a time that's chosen over a link's holds on each floor, in the reveal and in the copied link" {
-  set_time_limit(120s)
-  tab = open_blank_tab()
-  follow_link(tab, "/?ride=7&doors=4")
-  tab.click("1 second")
-  for _ in 0..4 {
-    tab.click(css(".call"))
-    expect 10 <= tenths_open(tab) <= 13
-  }
-
-  tab.click("Revisit the kitchens")
-  wait(1s)
-  keep_every_frame(tab)
-  expect tab.is_visible("The doors were open for 1 second on each floor.")
-  tab.click("Copy this ride for a friend")
-  expect (tab.copied() else "").ends_with("/?ride=7&doors=1")
-  tab.click("Ride again, with new kitchens")
-  expect time_picked(tab) == ["1 second"]
 }
 
 test "a time that's chosen while the lobby's doors are shutting still counts" {
@@ -162,13 +97,6 @@ test "in any window, the elevator is at least half as wide as the window's short
   }
 
   expect misfits == []
-}
-
-test "a link with no such ride still gets a ride" {
-  tab = open_tab("/?ride={each("0", "1000000", "soup", "")}")
-  tab.click("Bell")
-  glimpse_next(tab)
-  expect tab.is_visible("1 of 4 seen")
 }
 
 test "the bell starts on, and the ride goes on with it or without it" {

@@ -1,7 +1,7 @@
 import test_tabs { BrowserTab, css, open_blank_tab }
 import ../helpers {
-  every_edge, follow_link, glimpse_next, hand_in, hurry_through, keep_every_frame, lee_line,
-  mixed_errors, old_logbook, open_ride, play_by_keys, reach_framing, reload,
+  RefusingCopier, every_edge, follow_link, glimpse_next, hand_in, hurry_through, keep_every_frame,
+  lee_line, mixed_errors, old_logbook, open_ride, play_by_keys, reach_framing, reload,
 }
 
 with test_tabs
@@ -130,12 +130,6 @@ test "the offer doesn't push Start out of the window, nor the doorway once the r
   glimpse_next(tab)
   cabin = tab.bounding_box(css("#cabin"))
   expect cabin.y >= 0.0 and cabin.y + cabin.height <= F64(height)
-}
-
-type RefusingCopier {}
-
-RefusingCopier is Copier {
-  fn write(self, _text: Str) -> Copier.write { :refused }
 }
 
 test "a refused copy shows the line, and takes back an earlier Copied"

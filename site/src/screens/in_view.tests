@@ -1,7 +1,7 @@
 // The whole doorway is in the window for as long as the doors show a kitchen.
 import random
 import test_tabs { BrowserTab, becomes_true, css, open_blank_tab, wait }
-import ../helpers { follow_link }
+import ../helpers { follow_link, kitchens_showing }
 import ../rules/ride { floors }
 
 with test_tabs
@@ -27,13 +27,11 @@ fn call_floor(tab: BrowserTab, press: Press) {
   }
 }
 
-fn shows_kitchen(tab: BrowserTab) -> Bool { tab.count(css(".scene:not(.decor-cream)")) == 1 }
-
 // Watches one glimpse, from when the doors begin to open until they've shut.
 fn Visit.stays_whole(self, tab: BrowserTab) -> Bool {
-  expect becomes_true(4s, () => shows_kitchen(tab))
+  expect becomes_true(4s, () => kitchens_showing(tab) == 1)
   var is_whole = true
-  while shows_kitchen(tab) {
+  while kitchens_showing(tab) == 1 {
     jamb = tab.bounding_box(css(".jamb"))
     if jamb.x < 0.0 or jamb.x + jamb.width > F64(@width) { is_whole = false }
     if jamb.y < 0.0 or jamb.y + jamb.height > F64(@height) { is_whole = false }

@@ -1,6 +1,10 @@
-// A link gives the ride that it names, or says that it can't.
-import test_tabs { open_blank_tab, open_tab }
-import ../helpers { follow_link, glimpse_next, keep_every_frame, logged }
+// A link gives the ride that it names, or says that it can't, and picks the doors' time.
+import test_tabs { css, open_blank_tab, open_tab, wait }
+import ../helpers {
+  expect_things, follow_link, glimpse_next, keep_every_frame, logged, tenths_open, things_drawn,
+  time_picked,
+}
+import ../rules/ride { Ride }
 
 with test_tabs
 
@@ -13,6 +17,13 @@ test "the lobby says when a link names no ride" {
 
 test "the lobby says nothing of a good link, or of one that asks for no ride" {
   expect not open_tab(each("/?ride=1", "/?ride=999999", "/?doors=4", "/")).is_visible(notice)
+}
+
+test "a link with no such ride still gets a ride" {
+  tab = open_tab("/?ride={each("0", "1000000", "soup", "")}")
+  tab.click("Bell")
+  glimpse_next(tab)
+  expect tab.is_visible("1 of 4 seen")
 }
 
 test "a bad link's ride plays and is logged as usual, and the next lobby says nothing of it" {
@@ -68,4 +79,45 @@ test "any link gives the ride that it names, or says that it can't" (pieces: Pie
     glimpse_next(tab)
     expect tab.stored(:local, "seen") == "\{\"rides\":[{number}]}"
   }
+}
+
+test "a link picks the doors' time, with or without a ride" {
+  (doors, title) = each(("1", "1 second"), ("2", "2 seconds"), ("4", "4 seconds"))
+  expect time_picked(open_tab("/?{each("", "ride=7&", "ride=soup&")}doors={doors}")) == [title]
+}
+
+test "any other time in a link, or none, gives 2 seconds" {
+  doors = each("", "&doors=3", "&doors=long", "&doors=", "&doors=04", "&doors=%2B4", "&doors=4s")
+  expect time_picked(open_tab("/?ride=7{doors}")) == ["2 seconds"]
+}
+
+test "a link's time doesn't change its kitchens" {
+  tab = open_blank_tab()
+  follow_link(tab, "/?ride=7{each("", "&doors=3", "&doors=long", "&doors=4")}")
+  for stop in Ride(7).stops {
+    tab.click(css(".call"))
+    wait(3s)
+    expect_things(things_drawn(tab, ".doorway"), stop)
+    wait(5s)
+  }
+}
+
+test "a time that's chosen over a link's holds on each floor, in the reveal and in the copied link" {
+  set_time_limit(120s)
+  tab = open_blank_tab()
+  follow_link(tab, "/?ride=7&doors=4")
+  tab.click("1 second")
+  for _ in 0..4 {
+    tab.click(css(".call"))
+    expect 10 <= tenths_open(tab) <= 13
+  }
+
+  tab.click("Revisit the kitchens")
+  wait(1s)
+  keep_every_frame(tab)
+  expect tab.is_visible("The doors were open for 1 second on each floor.")
+  tab.click("Copy this ride for a friend")
+  expect (tab.copied() else "").ends_with("/?ride=7&doors=1")
+  tab.click("Ride again, with new kitchens")
+  expect time_picked(tab) == ["1 second"]
 }

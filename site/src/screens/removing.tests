@@ -3,8 +3,8 @@ import json
 import random
 import test_tabs { BrowserTab, css, open_blank_tab, role, wait }
 import ../helpers {
-  hands_shown, logged, luck, old_logbook, rect_drawn, sentence, play_link_by_mouse, things_drawn,
-  wide_wins,
+  hands_shown, lobby_warning, logged, luck, old_logbook, play_link_by_mouse, rect_drawn, sentence,
+  things_drawn, wide_wins,
 }
 import ../rules/logbook { Entry, Logbook }
 import ../rules/ride { RideNumber }
@@ -125,8 +125,6 @@ test "the question says if a time wasn't recorded, and the page says if a remova
   expect tab.has_text(role(:alert), "couldn't be saved")
   expect rows(tab) == ["Ride 1 +10 cm"] and logged(tab) == saved
 }
-
-const lobby_warning = "You’ve seen this ride before, so it won’t go in your logbook."
 
 // Ride 77 is from before sightings were kept, so only its entry says that it was seen.
 test "a removed ride is still seen, so a second look isn't logged or handed in" {

@@ -1,5 +1,7 @@
 import test_tabs { BrowserTab, css }
-import ../helpers { hurry_through, mixed_errors, open_ride, play_by_keys, rect_drawn, things_drawn }
+import ../helpers {
+  expect_things, hurry_through, mixed_errors, open_ride, play_by_keys, rect_drawn, things_drawn,
+}
 import ../rules/rect { Rect }
 import ../rules/ride { Ride }
 
@@ -51,11 +53,7 @@ test "each kitchen's picture and its tab hold all of its things, and the same ti
   for floor, stop in Ride(1).stops {
     tab.click("Floor {floor + 1}")
     drawn = things_drawn(tab, "figure")
-    expect drawn.size == stop.things.size
-    for i, thing in stop.things {
-      expect drawn[i].starts_with("{thing.kind.name} {thing.left} {thing.top} ")
-    }
-
+    expect_things(drawn, stop)
     chosen = `[role="tab"][aria-selected="true"]`
     expect things_drawn(tab, chosen) == drawn
     for tint in [".imagined", ".lost"] {

@@ -1,5 +1,8 @@
 import test_tabs { BrowserTab, css, open_blank_tab, role }
-import ../helpers { follow_link, hurry_through, open_ride, play, rect_drawn, time_picked }
+import ../helpers {
+  RefusingCopier, follow_link, hurry_through, open_ride, play, rect_drawn, time_picked,
+}
+import ../rules/decor
 import ../rules/look { Look }
 import ../rules/rect { Rect }
 
@@ -18,7 +21,7 @@ test "riding again starts in the lobby, with other kitchens and an address that 
   first = starting_frames(tab)
   tab.click("Ride again, with new kitchens")
   expect tab.is_visible("Start the ride") and tab.texts(css(".floor-lamp.lit")) == ["L"]
-  expect tab.count(css(".decor-cream")) == 1 and tab.address() == "/"
+  expect tab.count(css(".decor-{decor.lobby.name}")) == 1 and tab.address() == "/"
   expect starting_frames(tab) != first
 }
 
@@ -47,12 +50,6 @@ test "the reveal, the link and the next ride each have the time that was played 
   expect (tab.copied() else "").ends_with("/?ride=1234&doors={seconds}")
   tab.click("Ride again, with new kitchens")
   expect time_picked(tab) == ["{seconds} seconds"]
-}
-
-type RefusingCopier {}
-
-RefusingCopier is Copier {
-  fn write(self, _text: Str) -> Copier.write { :refused }
 }
 
 test "a browser that refuses to copy gets the whole link, and no word of Copied"
