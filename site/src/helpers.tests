@@ -240,3 +240,10 @@ pub fn play_link_by_mouse(tab: BrowserTab, number: Int, error: Int, doors: Look 
   stops = Ride(number).stops
   play(tab, floor => drag_frame(tab, stops[floor].shown.grown(error)), doors: doors)
 }
+
+// Logs rides 11, 12 and 13, each at another time.
+pub fn play_at_three_times(tab: BrowserTab) {
+  for (number, doors, error) in [(11, Look.long, 10), (12, Look.glance, 2), (13, Look.usual, -5)] {
+    play_link_by_mouse(tab, number, error, doors: doors)
+  }
+}

@@ -35,6 +35,11 @@ pub fn nth_line(n: Int, cutting: Int, clear: Int) -> Text {
   "1,2,{floor_one},{rest}"
 }
 
+// A result with every edge `error` cm too wide.
+pub fn even_line(name: Str, error: Int, ride: RideNumber = 35, seconds: Int = 2) -> Text {
+  "{ride},{seconds},{"{error},".repeat(16)}{name}"
+}
+
 pub fn roll_from(box: Str) -> Roll? {
   var rides = KnownRides()
   roll.read_box(box, edit rides)

@@ -1,5 +1,6 @@
 import ./helpers { finished_game }
 import ./rect { Rect }
+import ./ride { Ride }
 import ./room
 
 // The claims are about calls that return, and an entry that broke its limits would panic.
@@ -9,6 +10,16 @@ test "the wildest frames still make an entry, which reads back" (number: RideNum
   expect played.answers == [wild, wild, wild, wild]
   book = Logbook { entries: [entry_for(played)] }
   expect json.decode<Logbook>(json.encode(book)) == book
+}
+
+test "a logbook is saved in the form that it has always had" {
+  saved = `{"entries":[{"ride":1,"shown":88008,"imagined":126,"lost":0,"cutting":0,"clear":1,"doors":"2s","errors":[1,0,0,0,0,0,0,0,0,0,0,0,0,0,0,0]}]}`
+  played = finished_game(1, stop => {
+    Rect { ..stop.shown, left: stop.shown.left - if stop == Ride(1).stops[0] { 1 } else { 0 } }
+  })
+
+  book = Logbook { entries: [entry_for(played)] }
+  expect json.encode(book) == saved and json.decode<Logbook>(saved) == book
 }
 
 test "the averages come in the order 1, 2, 4 seconds and not recorded, however the rides came" {

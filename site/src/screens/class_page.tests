@@ -3,7 +3,7 @@ import ../helpers {
   cutting_wins, hand_in, hands_shown, luck, mixed_errors, open_class, open_ride, paste,
   play_by_keys, wide_wins,
 }
-import ../rules/helpers as rules { line_for, nine_lines, nth_line }
+import ../rules/helpers as rules { even_line, line_for, nine_lines, nth_line }
 
 with test_tabs
 
@@ -19,6 +19,12 @@ fn rows(tab: BrowserTab) -> List<Text> {
 fn middles(tab: BrowserTab) -> List<Text> {
   tab.texts(css(".middle b")).chunks(4).map(figures => figures.join(", "))
 }
+
+fn clashes(line: Int) -> Text {
+  "Line {line} clashes with another line that has the same ride and name."
+}
+
+fn repeats(line: Int, first: Int) -> Text { "Line {line} repeats line {first} under another name." }
 
 const middles_of_nine = "+4 cm, +6 cm, +1 cm, +4 cm"
 const hands_of_nine: List<Text> = ["8 1 0 {wide_wins}", "7 0 2 {cutting_wins}"]
@@ -69,9 +75,7 @@ test "nine people have the same figures in any order, and with any repeats" {
 test "one name at two times clashes, and each ride and time has its own pool" {
   set_time_limit(120s)
   tab = open_class(nine_lines() + [line_for("hal", 7, 3, seconds: 4)])
-  expect left_out(tab) == [8, 10].map(
-    number => "Line {number} clashes with another line that has the same ride and name."
-  )
+  expect left_out(tab) == [clashes(8), clashes(10)]
   expect titles(tab) == ["Ride 1 at 2 seconds: 8 people"] and middles(tab) == [middles_of_nine]
   expect hands_shown(tab, ".pool") == ["7 1 0 {luck}", "6 0 2 {cutting_wins}"]
 
@@ -121,16 +125,12 @@ test "each line that's left out has its number and its first reason" {
 
 fn names(tab: BrowserTab) -> List<Text> { tab.texts(css(".pool tbody td:first-child")) }
 
-// Every edge of ride 35 is `error` cm too wide.
-fn at(name: Str, error: Int, seconds: Int = 2) -> Text {
-  "35,{seconds},{"{error},".repeat(16)}{name}"
-}
-
-fn repeats(line: Int, first: Int) -> Text { "Line {line} repeats line {first} under another name." }
-
 test "three results that are each handed in twice count as three people, in either order" {
   set_time_limit(120s)
-  six = [at("Ann", 10), at("Bob", 10), at("Cy", 8), at("Di", 8), at("Ed", 6), at("Flo", 6)]
+  six = [
+    even_line("Ann", 10), even_line("Bob", 10), even_line("Cy", 8), even_line("Di", 8),
+    even_line("Ed", 6), even_line("Flo", 6),
+  ]
   tab = open_class(six)
   expect names(tab) == ["Ann", "Cy", "Ed"]
   for lines in [six[..], six.reversed()] {
@@ -146,19 +146,35 @@ test "three results that are each handed in twice count as three people, in eith
 
 test "a repeat is only listed under another name, and only once the clashes have gone" {
   set_time_limit(120s)
-  tab = open_class([at("Ann", 10), at("ANN", 10), at("Ann.", 10)])
+  tab = open_class([even_line("Ann", 10), even_line("ANN", 10), even_line("Ann.", 10)])
   expect names(tab) == ["Ann"] and left_out(tab) == [repeats(3, 1)]
-  paste(tab, [at("Bob", 10), at("Ann", 10), at("Bob", -10)])
-  expect names(tab) == ["Ann"]
-    and left_out(tab) == [1, 3].map(
-      number => "Line {number} clashes with another line that has the same ride and name."
-    )
+  paste(tab, [even_line("Bob", 10), even_line("Ann", 10), even_line("Bob", -10)])
+  expect names(tab) == ["Ann"] and left_out(tab) == [clashes(1), clashes(3)]
+}
+
+test "a name that repeats a result on one ride still counts on another, and a long line is cut short" {
+  set_time_limit(120s)
+  (bob, ann) = (even_line("Bob", 10), even_line("Ann", 10))
+  tab = open_class([bob, ann, even_line("Ann", 10, ride: 36), "x".repeat(400)])
+  expect left_out(tab) == [repeats(2, 1), "Line 4 isn’t in the form of a result."]
+  expect tab.texts(css(".left-out code")) == [ann, "x".repeat(159) + "…"]
+  expect titles(tab) == ["Ride 35 at 2 seconds: 1 person", "Ride 36 at 2 seconds: 1 person"]
+  expect names(tab) == ["Bob", "Ann"]
+}
+
+test "lines that clash neither repeat a result nor keep it from another name" {
+  set_time_limit(120s)
+  tab = open_class([
+    even_line("Bob", 10), even_line("Ann", 10), even_line("Ann", 8), even_line("Cy", 8),
+  ])
+  expect left_out(tab) == [clashes(2), clashes(3)] and names(tab) == ["Bob", "Cy"]
+  expect middles(tab) == ["+9 cm, +9 cm, +9 cm, 0 cm"]
 }
 
 test "results that differ in one error, or in their time, all count" {
   set_time_limit(120s)
-  bob = at("Bob", 10).replace("10,Bob", "11,Bob")
-  tab = open_class([at("Ann", 10), bob, at("Cy", 10, seconds: 4)])
+  bob = even_line("Bob", 10).replace("10,Bob", "11,Bob")
+  tab = open_class([even_line("Ann", 10), bob, even_line("Cy", 10, seconds: 4)])
   expect left_out(tab) == []
   expect titles(tab) == ["Ride 35 at 2 seconds: 2 people", "Ride 35 at 4 seconds: 1 person"]
 }

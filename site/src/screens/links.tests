@@ -1,8 +1,8 @@
 // A link gives the ride that it names, or says that it can't, and picks the doors' time.
 import test_tabs { css, open_blank_tab, open_tab, wait }
 import ../helpers {
-  expect_things, follow_link, glimpse_next, keep_every_frame, logged, tenths_open, things_drawn,
-  time_picked,
+  expect_things, follow_link, glimpse_next, hand_in, keep_every_frame, lobby_warning, logged,
+  tenths_open, things_drawn, time_picked,
 }
 import ../rules/ride { Ride }
 
@@ -40,6 +40,26 @@ test "a bad link's ride plays and is logged as usual, and the next lobby says no
   expect entry.ride != 1234
   tab.click("Ride again, with new kitchens")
   expect tab.is_visible("Start the ride") and not tab.is_visible(notice)
+}
+
+test "a bad link's reveal copies a good one, to the ride that was played" {
+  set_time_limit(120s)
+  tab = open_blank_tab()
+  follow_link(tab, "/?ride=abc&doors=4")
+  for _ in 0..4 {
+    tab.click(css(".call"))
+    wait(7s)
+  }
+
+  tab.click("Revisit the kitchens")
+  wait(1s)
+  keep_every_frame(tab)
+  [entry] = logged(tab) else panic("it wasn't logged once")
+  expect (hand_in(tab, "Ann") else "").starts_with("{entry.ride},4,")
+  tab.click("Copy this ride for a friend")
+  expect tab.copied() == "https://page.test/?ride={entry.ride}&doors=4"
+  tab.visit("/?ride={entry.ride}&doors=4")
+  expect tab.is_visible(lobby_warning) and not tab.is_visible(notice)
 }
 
 table Piece   | in_link: Str | digits: Str? {

@@ -3,8 +3,8 @@ import json
 import random
 import test_tabs { BrowserTab, css, open_blank_tab, role, wait }
 import ../helpers {
-  hands_shown, lobby_warning, logged, luck, old_logbook, play_link_by_mouse, rect_drawn, sentence,
-  things_drawn, wide_wins,
+  hands_shown, lobby_warning, logged, luck, old_logbook, play_at_three_times, play_link_by_mouse,
+  rect_drawn, sentence, things_drawn, wide_wins,
 }
 import ../rules/logbook { Entry, Logbook }
 import ../rules/ride { RideNumber }
@@ -282,4 +282,21 @@ test "a removal keeps a ride that there had been no room to save" {
   tab.set_storage_full(false)
   remove(tab, "Ride 1")
   expect logged(tab).map(entry => entry.ride) == [2, 11]
+}
+
+test "a removal that couldn't be saved is saved along with the next one" {
+  set_time_limit(5m)
+  tab = open_blank_tab()
+  play_at_three_times(tab)
+  three = logged(tab)
+  tab.set_storage_full(true)
+  remove(tab, "Ride 1")
+  expect logged(tab) == three
+  tab.set_storage_full(false)
+  remove(tab, "Ride 1")
+  expect logged(tab) == [three[2]]
+  for number in [11, 12, 13] {
+    tab.visit("/?ride={number}")
+    expect tab.is_visible(lobby_warning)
+  }
 }

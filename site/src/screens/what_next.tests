@@ -52,6 +52,20 @@ test "the reveal, the link and the next ride each have the time that was played 
   expect time_picked(tab) == ["{seconds} seconds"]
 }
 
+test "the bell and the name last into the next ride, and not into a fresh visit" {
+  set_time_limit(120s)
+  tab = open_ride(1)
+  expect not tab.is_checked("Bell")
+  hurry_through(tab)
+  tab.type("Your name", "Ann")
+  tab.click("Ride again, with new kitchens")
+  expect not tab.is_checked("Bell")
+  hurry_through(tab)
+  expect tab.value("Your name") == "Ann"
+  tab.visit("/?ride=1")
+  expect tab.is_checked("Bell") and tab.value("Your name") == ""
+}
+
 test "a browser that refuses to copy gets the whole link, and no word of Copied"
     with Copier = RefusingCopier {} {
   tab = open_ride(7)
