@@ -1,10 +1,11 @@
 // Sorts a class's pasted lines into the people who count, and the lines that are left out.
 import ./person { Person }
-import ./result_line { Result, Signed }
+import ./result_line { Signed }
 import ./ride { Ride, RideNumber }
 
 pub const most_lines = 500
 
+// README.md gives these in the same order, and a line gets the first that fits.
 pub type Reason = not_in_form | impossible | clashing | repeats(first_line: Int)
 
 // `number` is the line's place in the box, where blank lines are numbered too.
@@ -48,87 +49,129 @@ fn KnownRides.score(edit self, signed: Signed) -> Person? {
 // This is none if there are too many different lines.
 pub fn read_box(box: Str, edit rides: KnownRides) -> Roll? {
   lines = box.lines().map(line => result_line.tidied(line))
-  different = Set.of(lines.filter(line => not line.is_empty()))
+  different = first_copies(lines)
   if different.size > most_lines { return none }
 
-  var reasons = Map<Text, Reason>(), remaining = Map<Text, Person>()
-  for line in different {
-    match result_line.parse(line) {
-      :not_in_form => reasons[line] = :not_in_form
-      :too_far => reasons[line] = :impossible
+  (scored, unscored) = score_each(different, edit rides)
+  (people, uncounted) = settle(scored)
+  Roll { people, left_out: with_copies(unscored + uncounted, lines) }
+}
+
+// Each different line is judged once, at the place where it first comes in the box.
+data Line { number: Int, text: Text }
+
+fn first_copies(lines: [Text]) -> List<Line> {
+  var met = Set<Text>(), firsts = List<Line>()
+  for i, text in lines {
+    if text.is_empty() or met.has(text) { continue }
+    met.add(text)
+    firsts.push(Line { number: i + 1, text })
+  }
+
+  firsts
+}
+
+data Scored { line: Line, person: Person }
+data Refused { line: Line, reason: Reason }
+
+// The first two reasons, which a line earns by itself.
+fn score_each(lines: [Line], edit rides: KnownRides) -> (List<Scored>, List<Refused>) {
+  var scored = List<Scored>(), refused = List<Refused>()
+  for line in lines {
+    match result_line.parse(line.text) {
+      :not_in_form => refused.push(Refused { line, reason: :not_in_form })
+      :too_far => refused.push(Refused { line, reason: :impossible })
       :signed(signed) => match rides.score(signed) {
-        some(found) => remaining[line] = found
-        none => reasons[line] = :impossible
+        some(person) => scored.push(Scored { line, person })
+        none => refused.push(Refused { line, reason: :impossible })
       }
     }
   }
 
-  all = remaining.values()
-  for line, one in remaining {
-    if clashes(one, all) { reasons[line] = :clashing }
-  }
-
-  var left_out = List<LeftOut>(), firsts = Map<Result, (Int, Text)>()
-  for i, line in lines {
-    number = i + 1
-    if reasons.get(line) is some(reason) {
-      left_out.push(LeftOut { number, line, reason })
-    } else if remaining.get(line) is some(one) {
-      (first_line, first_name) = firsts.get_or_insert(one.result, (number, one.name_key))
-      if one.name_key != first_name {
-        left_out.push(LeftOut { number, line, reason: :repeats(first_line) })
-      }
-    }
-  }
-
-  Roll { people: counted(all), left_out }
+  (scored, refused)
 }
 
 fn is_same_person(a: Person, b: Person) -> Bool {
   a.result.ride == b.result.ride and a.name_key == b.name_key
 }
 
-fn clashes(one: Person, all: [Person]) -> Bool {
+fn clashes(one: Person, all: [Scored]) -> Bool {
   claim result == any other in all {
-    other.result.ride == one.result.ride
-      and other.name_key == one.name_key
-      and (other.result.doors != one.result.doors or other.result.errors != one.result.errors)
+    other.person.result.ride == one.result.ride
+      and other.person.name_key == one.name_key
+      and (other.person.result.doors != one.result.doors
+        or other.person.result.errors != one.result.errors)
   }
 
-  all.any(other => is_same_person(other, one) and other.result != one.result)
+  all.any(other => is_same_person(other.person, one) and other.person.result != one.result)
 }
 
 spec fn has_result_of(people: [Person], one: Person) -> Bool {
   any other in people { other.result == one.result }
 }
 
-fn counted(all: [Person]) -> List<Person> {
-  claim has_nobody_twice(result) and has_no_result_twice(result)
-  claim every one in result { all.has(one) and not clashes(one, all) }
+spec fn has_person(lines: [Scored], one: Person) -> Bool {
+  any line in lines { line.person == one }
+}
+
+spec fn is_preceded(one: Scored, earlier: [Scored], all: [Scored]) -> Bool {
+  any other in earlier {
+    other.person.result == one.person.result and not clashes(other.person, all)
+  }
+}
+
+// The last two reasons, which depend on the other lines. `all` is in the box's order.
+fn settle(all: [Scored]) -> (List<Person>, List<Refused>) {
+  spec people = result.0
+  claim has_nobody_twice(people) and has_no_result_twice(people)
+  claim every one in people { has_person(all, one) and not clashes(one, all) }
 
   // No result is dropped but for a clash.
-  claim every one in all { clashes(one, all) or has_result_of(result, one) }
+  claim every one in all {
+    clashes(one.person, all) or has_result_of(people, one.person)
+  }
 
   // It counts under the name that came first.
   claim every at, one in all {
-    result.has(one)
-      or clashes(one, all)
-      or any earlier in all[..at] { earlier.result == one.result and not clashes(earlier, all) }
+    people.has(one.person) or clashes(one.person, all) or is_preceded(one, all[..at], all)
   }
 
-  var people = List<Person>()
-  for one in all {
-    if not clashes(one, all) and not people.any(other => other.result == one.result) {
-      people.push(one)
+  var counted = List<Scored>(), refused = List<Refused>()
+  for done, one in all {
+    invariant every kept in counted { all[..done].has(kept) and not clashes(kept.person, all) }
+    invariant every at, other in all[..done] {
+      counted.has(other) or clashes(other.person, all) or is_preceded(other, all[..at], all)
+    }
+
+    if clashes(one.person, all) {
+      refused.push(Refused { line: one.line, reason: :clashing })
+    } else if counted.first_where(it => it.person.result == one.person.result) is some(first) {
+      // Another spelling of the first name is the same person, so there's nothing to list.
+      if one.person.name_key != first.person.name_key {
+        refused.push(Refused { line: one.line, reason: :repeats(first.line.number) })
+      }
+    } else {
+      counted.push(one)
     }
   }
 
-  people
+  (counted.map(one => one.person), refused)
 }
 
-// Lists with the same members count the same results, in any order and with any repeats.
-pub proof fn order_and_repeats_dont_matter(pasted: [Person], again: [Person]) {
-  require every one in pasted { again.has(one) }
-  require every one in again { pasted.has(one) }
-  claim every one in counted(pasted) { has_result_of(counted(again), one) }
+// Lists with the same people count the same results, in any order and with any repeats.
+pub proof fn order_and_repeats_dont_matter(pasted: [Scored], again: [Scored]) {
+  require every one in pasted { has_person(again, one.person) }
+  require every one in again { has_person(pasted, one.person) }
+  claim every one in settle(pasted).0 { has_result_of(settle(again).0, one) }
+}
+
+// Lists every copy of each refused line, in the box's order.
+fn with_copies(refused: [Refused], lines: [Text]) -> List<LeftOut> {
+  reasons = Map.of(refused, one => (one.line.text, one.reason))
+  var left_out = List<LeftOut>()
+  for i, line in lines {
+    if reasons.get(line) is some(reason) { left_out.push(LeftOut { number: i + 1, line, reason }) }
+  }
+
+  left_out
 }
