@@ -20,7 +20,7 @@ It's written in Stet, whose pages are experimental. It has only been tried in Ch
 - A link such as `?ride=1234` gives a friend the same kitchens, for as long as the generator isn't changed. If a link's `ride` names no ride, the lobby says so, that the kitchens are picked at random, and to check the link. It doesn't guess which was meant, and the random ride plays and is logged as usual.
 - Finished rides go in a logbook in your browser, which a reveal shows whenever it has an entry. A ride that's under way isn't saved, so the browser asks before it reloads or leaves the page, and the ride then starts over. Coming back by the browser's Back button may resume it instead.
 
-### Second looks
+### Later tries
 - A ride is seen once the doors begin to open on its first kitchen, once the class page shows its kitchens, or if it's in the logbook or was removed from it. Visiting the lobby doesn't count.
 - Only the try in which this browser first saw a ride is logged. That holds across reloads, closed tabs and two tabs at once, whichever finishes first.
 - A later try is played and revealed in full. The lobby warns that it won't be logged, and the reveal says that it wasn't.
@@ -112,7 +112,7 @@ Views are tried at random until one has both kinds of edge and room to err. So t
 |-|-|-|
 | The logbook agrees with the reveal | An entry has its ride's areas, and gives the same averages as the reveal's chart | logbook.stet |
 | Only a first try is logged | A finished ride is added just when it's a first try and isn't in the logbook now. No other entry changes | logbook.stet |
-| A second look isn't a first try | A look is the first just when the ride is neither seen nor logged. The ride is then seen, and no other is forgotten | sightings.stet, game.stet |
+| A later try isn't a first try | A try is the first just when the ride is neither seen nor logged. The ride is then seen, and no other is forgotten | sightings.stet, game.stet |
 | Only the chosen ride is removed | The chosen entry goes, and the rest stay as they were, in order. If it isn't there, nothing changes | logbook.stet |
 | A removed ride is still seen | Removing an entry and then noting its ride as seen leaves the same rides seen as before | sightings.stet |
 | An entry has its ride's time | The doors' time can't change once the ride has begun, and its entry has that time. That the doors really stay open that long is only tested | game.stet, logbook.stet |

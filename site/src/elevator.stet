@@ -43,7 +43,7 @@ pub action visit_next_floor() {
   session.start_glimpse()
   @showing = stop
   await glide(slide_time, part => @opening = ease(part))
-  await glide(session.current.look.time, _ => {})
+  await glide(session.current.doors.time, _ => {})
   await shut_doors()
   @showing = none
   session.finish_glimpse()

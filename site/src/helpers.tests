@@ -2,8 +2,8 @@
 import json
 import test_tabs { BrowserTab, css, open_blank_tab, wait }
 import ./rules/decor
+import ./rules/door_time { DoorTime }
 import ./rules/logbook { Entry, Logbook }
-import ./rules/look { Look }
 import ./rules/rect { Rect, Side }
 import ./rules/ride { Ride, floors }
 import ./rules/stop { Stop }
@@ -93,10 +93,10 @@ pub fn glimpse_next(tab: BrowserTab) {
 }
 
 // Every helper here chooses this time in the lobby, unless it's given another.
-const quickest = Look.glance
+const quickest = DoorTime.glance
 
 // Takes all four glimpses, and goes on into the first whole kitchen.
-pub fn reach_framing(tab: BrowserTab, doors: Look = quickest) {
+pub fn reach_framing(tab: BrowserTab, doors: DoorTime = quickest) {
   tab.click(doors.title)
   for _ in 0..4 {
     tab.click(css(".call"))
@@ -207,7 +207,7 @@ pub fn every_edge(error: Int) -> [[Int; 4]; 4] { [[error; 4]; 4] }
 
 // Plays from the lobby to the reveal. `in_room` is called in each whole kitchen, counting from 0,
 // before its frame is kept.
-pub fn play(tab: BrowserTab, in_room: fn(Int), doors: Look = quickest) {
+pub fn play(tab: BrowserTab, in_room: fn(Int), doors: DoorTime = quickest) {
   reach_framing(tab, doors: doors)
   for floor in 0..floors {
     in_room(floor)
@@ -216,12 +216,12 @@ pub fn play(tab: BrowserTab, in_room: fn(Int), doors: Look = quickest) {
 }
 
 // Plays without moving an edge.
-pub fn hurry_through(tab: BrowserTab, doors: Look = quickest) {
+pub fn hurry_through(tab: BrowserTab, doors: DoorTime = quickest) {
   play(tab, _ => {}, doors: doors)
 }
 
 // Plays the ride whose lobby is open, with these errors.
-pub fn play_by_keys(tab: BrowserTab, number: Int, errors: [[Int; 4]], doors: Look = quickest) {
+pub fn play_by_keys(tab: BrowserTab, number: Int, errors: [[Int; 4]], doors: DoorTime = quickest) {
   stops = Ride(number).stops
   play(tab, doors: doors, floor => {
     (shown, error) = (stops[floor].shown, errors[floor])
@@ -235,7 +235,7 @@ pub fn play_by_keys(tab: BrowserTab, number: Int, errors: [[Int; 4]], doors: Loo
 }
 
 // Follows a ride's link, and plays it with every edge `error` cm too wide.
-pub fn play_link_by_mouse(tab: BrowserTab, number: Int, error: Int, doors: Look = quickest) {
+pub fn play_link_by_mouse(tab: BrowserTab, number: Int, error: Int, doors: DoorTime = quickest) {
   follow_link(tab, "/?ride={number}")
   stops = Ride(number).stops
   play(tab, floor => drag_frame(tab, stops[floor].shown.grown(error)), doors: doors)
@@ -243,7 +243,11 @@ pub fn play_link_by_mouse(tab: BrowserTab, number: Int, error: Int, doors: Look 
 
 // Logs rides 11, 12 and 13, each at another time.
 pub fn play_at_three_times(tab: BrowserTab) {
-  for (number, doors, error) in [(11, Look.long, 10), (12, Look.glance, 2), (13, Look.usual, -5)] {
+  for (number, doors, error) in [
+    (11, DoorTime.long, 10),
+    (12, DoorTime.glance, 2),
+    (13, DoorTime.usual, -5),
+  ] {
     play_link_by_mouse(tab, number, error, doors: doors)
   }
 }

@@ -2,15 +2,15 @@
 import router
 import storage
 import widgets/dialog
+import ./rules/door_time { DoorTime }
 import ./rules/game { Game }
 import ./rules/logbook { Entry, Logbook }
-import ./rules/look { Look }
 import ./rules/rect { Side }
 import ./rules/ride { Ride, RideNumber }
 import ./seen
 
 pub var current =
-  Game(Ride(linked_number() else random_number()), Look.from_link(router.query("doors")))
+  Game(Ride(linked_number() else random_number()), DoorTime.from_link(router.query("doors")))
 
 live saved = storage.slot("logbook", Logbook {})
 pub live entries = @saved.value.entries
@@ -28,13 +28,13 @@ pub live is_link_wrong = router.query("ride") is not none and linked_number() is
 fn random_number() -> RideNumber { 1 + Random.below(999_999) }
 
 pub fn start_new_ride() {
-  @current = Game(Ride(random_number()), @current.look)
+  @current = Game(Ride(random_number()), @current.doors)
 
   // Otherwise a reload would go back to the ride that a link named.
   if router.query("ride") is not none { router.replace("/") }
 }
 
-pub fn choose_look(choice: Look) { @current.choose_look(choice) }
+pub fn choose_doors(choice: DoorTime) { @current.choose_doors(choice) }
 
 // Call this as the doors begin to open.
 pub fn start_glimpse() {
@@ -72,7 +72,7 @@ pub action ask_to_remove(entry: Entry, name: Text) {
 }
 
 pub fn confirm_removal(entry: Entry, name: Str) -> Bool {
-  time = if entry.doors is some(look) { "at {look.title}" } else { "whose time was not recorded" }
+  time = if entry.doors is some(doors) { "at {doors.title}" } else { "whose time was not recorded" }
   await dialog.confirm(
     "Remove {name}, {time}?",
     detail: "This can’t be undone. Remove a ride because it was spoiled, and never for its result.",

@@ -21,7 +21,7 @@ test "a ride that's reloaded after its first floor is revealed in full, and isn'
   expect was_warned and tab.is_visible(reveal_note)
 }
 
-test "a reload in the lobby isn't a look, and another time doesn't make another ride" {
+test "a reload in the lobby doesn't make a ride seen, and another time doesn't make another ride" {
   tab = open_ride(1)
   reload(tab)
   expect not tab.is_visible(lobby_warning)
@@ -32,7 +32,7 @@ test "a reload in the lobby isn't a look, and another time doesn't make another 
   expect tab.is_visible(lobby_warning)
   play_by_keys(tab, 1, every_edge(10), doors: :long)
   expect tab.is_visible(reveal_note)
-  expect logged(tab) == first_try and first_try[0].doors == Look.usual
+  expect logged(tab) == first_try and first_try[0].doors == DoorTime.usual
 }
 
 test "the tab that first showed a ride logs it, even if another finishes sooner" {
@@ -61,7 +61,7 @@ test "a new entry keeps its sixteen errors, and an old one beside it has none" {
     == [32, 10, 5, -6, -8, 0, 20, 14, 12, 9, -40, 3, 25, -4, 18, 2]
 }
 
-test "a tab that didn't hear of another's look still doesn't log its own" {
+test "a tab that didn't hear of another's glimpse still doesn't log its own" {
   tab = open_ride(1)
   tab.store(:local, "seen", `{"rides":[1]}`, is_heard: false)
   finish(tab, 1)
@@ -76,7 +76,7 @@ test "a tab that didn't hear that the logbook was cleared still logs a ride that
   expect marks_logged(tab) == [1]
 }
 
-test "the new ride that follows a second look is logged" {
+test "the new ride that follows a later try is logged" {
   tab = open_ride(1)
   glimpse_next(tab)
   reload(tab)

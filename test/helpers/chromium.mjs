@@ -116,11 +116,11 @@ class Tab {
     });
   }
 
-  // Calls the next floor, and keeps its doors from shutting until `look` is done.
-  async glimpse(look = () => {}) {
+  // Calls the next floor, and keeps its doors from shutting until `whileOpen` is done.
+  async glimpse(whileOpen = () => {}) {
     await this.call();
     await this.waitFor(rideKitchen);
-    await look();
+    await whileOpen();
     await this.run(() => window.letDoorsShut());
     await this.waitFor(".call:not([aria-disabled=true])");
   }

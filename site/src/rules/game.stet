@@ -1,7 +1,7 @@
 // A player's way through one ride. No step changes the ride, so no thing moves between the glimpse
 // and the test.
+import ./door_time { DoorTime }
 import ./frame { Frame, fits }
-import ./look { Look }
 import ./rect { Rect, Side }
 import ./ride { Ride, floors }
 import ./stop { Stop }
@@ -13,7 +13,7 @@ pub type Attempt = not_begun | first | later
 
 pub type Game {
   pub readonly ride: Ride,
-  pub readonly look: Look,
+  pub readonly doors: DoorTime,
   pub readonly attempt: Attempt,
   pub readonly phase: Phase,
   pub readonly glimpsed: Int,
@@ -30,22 +30,22 @@ pub type Game {
   // Every answer is a frame that the player could have made.
   claim every answer in @answers { fits(answer) }
 
-pub fn Game.new(take ride: Ride, look: Look) -> Game {
+pub fn Game.new(take ride: Ride, doors: DoorTime) -> Game {
   claim result.ride == ride and result.phase == :glimpsing and result.glimpsed == 0
-  claim result.look == look and result.attempt == :not_begun
+  claim result.doors == doors and result.attempt == :not_begun
 
   frame = ride.stops[0].first_frame()
-  Game { ride, look, attempt: :not_begun, phase: :glimpsing, glimpsed: 0, frame, answers: [] }
+  Game { ride, doors, attempt: :not_begun, phase: :glimpsing, glimpsed: 0, frame, answers: [] }
 }
 
 // Once the doors have opened, their time holds for the whole ride.
-pub fn Game.choose_look(edit self, choice: Look) {
+pub fn Game.choose_doors(edit self, choice: DoorTime) {
   claim identical(self, Game {
     ..old self,
-    look: if @attempt == :not_begun { choice } else { old @look },
+    doors: if @attempt == :not_begun { choice } else { old @doors },
   })
 
-  if @attempt == :not_begun { @look = choice }
+  if @attempt == :not_begun { @doors = choice }
 }
 
 pub fn Game.begin(edit self, is_first_sight: Bool) {
@@ -97,7 +97,7 @@ pub fn Game.move_edge(edit self, side: Side, at: Int) {
 
 // Takes the frame as this kitchen's answer, and goes on to the next.
 pub fn Game.keep_frame(edit self) {
-  claim identical(@ride, old @ride) and @look == old @look and @attempt == old @attempt
+  claim identical(@ride, old @ride) and @doors == old @doors and @attempt == old @attempt
   claim if old @phase == :framing {
     @answers == old @answers + [old @frame.rect]
   } else {

@@ -1,10 +1,10 @@
 // The rides that someone has finished. One ride has few edges, so a lean only shows over several.
 import json { Json }
 import ./comparison
+import ./door_time { DoorTime }
 import ./errors { Errors }
 import ./game { Game }
 import ./hands { Shows, Totals }
-import ./look { Look }
 import ./ride { RideNumber }
 import ./score
 import ./view { EdgeKind }
@@ -25,7 +25,7 @@ pub data Entry {
   lost: Area,
   cutting: Total,
   clear: Total,
-  doors: Look?,
+  doors: DoorTime?,
   errors: Errors? = none,
 }
 
@@ -35,7 +35,7 @@ pub fn entry_for(played: Game) -> Entry {
   require played.phase == :finished
 
   spec all = score.recalls(played)
-  claim result.ride == played.ride.number and result.doors == played.look
+  claim result.ride == played.ride.number and result.doors == played.doors
   claim result.errors == errors.made_in(played)
   claim result.shown == all.sum(recall => score.shown_area(recall))
   claim result.imagined == all.sum(recall => score.imagined_area(recall))
@@ -52,7 +52,7 @@ pub fn entry_for(played: Game) -> Entry {
     lost: areas.lost,
     cutting: comparison.group(recalls, :cutting).total(),
     clear: comparison.group(recalls, :clear).total(),
-    doors: played.look,
+    doors: played.doors,
     errors: errors.made_in(played),
   }
 }
@@ -84,11 +84,11 @@ pub proof fn agrees_with_the_chart(played: Game, kind: EdgeKind) {
 }
 
 // The mean overshoots of the rides that were played at one time.
-pub data Average { doors: Look?, rides: Int, cutting: Int, clear: Int }
+pub data Average { doors: DoorTime?, rides: Int, cutting: Int, clear: Int }
 
-const listed_times: List<Look?> = [Look.glance, Look.usual, Look.long, none]
+const listed_times: List<DoorTime?> = [DoorTime.glance, DoorTime.usual, DoorTime.long, none]
 
-spec fn comes_before(earlier: Look?, later: Look?) -> Bool {
+spec fn comes_before(earlier: DoorTime?, later: DoorTime?) -> Bool {
   first = earlier else return false
   second = later else return true
   first.time < second.time
@@ -121,7 +121,7 @@ pub fn averages(entries: [Entry]) -> List<Average> {
 }
 
 // The shows of hands that go with one time's average.
-pub fn shows_at(entries: [Entry], doors: Look?) -> Shows {
+pub fn shows_at(entries: [Entry], doors: DoorTime?) -> Shows {
   // They count all the rides at that time, and no others.
   spec alike = entries.filter(entry => entry.doors == doors)
   claim result.lean.above == alike.count(entry => entry.cutting + entry.clear > 0)
@@ -140,7 +140,7 @@ pub Logbook is Json
 
 pub fn Logbook.has(self, number: RideNumber) -> Bool { @entries.any(entry => entry.ride == number) }
 
-// Only the try that first showed a ride counts, since a later one has had a second look.
+// Only the try that first showed a ride counts, since a later one has seen its kitchens before.
 pub fn Logbook.record(edit self, played: Game) -> Bool {
   require played.phase == :finished
 

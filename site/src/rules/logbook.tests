@@ -23,7 +23,14 @@ test "a logbook is saved in the form that it has always had" {
 }
 
 test "the averages come in the order 1, 2, 4 seconds and not recorded, however the rides came" {
-  times: List<Look?> = [none, Look.long, Look.glance, Look.usual, Look.glance, none]
+  times: List<DoorTime?> = [
+    none,
+    DoorTime.long,
+    DoorTime.glance,
+    DoorTime.usual,
+    DoorTime.glance,
+    none,
+  ]
   entries = List.filled_by(times.size, i => {
     Entry {
       ride: i + 1,

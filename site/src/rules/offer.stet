@@ -13,7 +13,7 @@ pub fn for_game(played: Game, is_repeat: Bool, entries: [Entry]) -> Offer {
   spec is_own = played.phase == :finished and played.attempt == :first and not is_repeat
   claim (result is :this_try(_)) == is_own
   claim if result is :this_try(own) {
-    own == Result { ride: number, doors: played.look, errors: errors.made_in(played) }
+    own == Result { ride: number, doors: played.doors, errors: errors.made_in(played) }
   }
 
   // Any other result is all from the ride's entry, so nothing of a later try gets into it.
@@ -32,7 +32,7 @@ pub fn for_game(played: Game, is_repeat: Bool, entries: [Entry]) -> Offer {
 
   ride = played.ride.number
   if played.phase == :finished and played.attempt == :first and not is_repeat {
-    return :this_try(Result { ride, doors: played.look, errors: errors.made_in(played) })
+    return :this_try(Result { ride, doors: played.doors, errors: errors.made_in(played) })
   }
 
   entry = entries.first_where(entry => entry.ride == ride) else return :none_logged

@@ -1,13 +1,13 @@
 // Pools the people who took one ride at one time.
+import ./door_time { DoorTime }
 import ./hands { Shows, Totals }
-import ./look { Look }
 import ./person { Person }
 import ./ride { RideNumber }
 import ./score
 
 pub type Pool {
   pub readonly ride: RideNumber,
-  pub readonly doors: Look,
+  pub readonly doors: DoorTime,
   pub readonly people: List<Person>,
 }
   claim not @people.is_empty()

@@ -1,7 +1,7 @@
 // The line of text in which a player hands in a ride.
 import unicode
+import ./door_time { DoorTime }
 import ./errors { Error, Errors }
-import ./look { Look }
 import ./ride { RideNumber }
 
 pub const longest_name = 30
@@ -11,7 +11,7 @@ pub type Name = Text where 1 <= unicode.grapheme_count(it) <= longest_name
 
 pub fn name_from(typed: Str) -> Name? { Name.of(unicode.trim(typed)) }
 
-pub data Result { ride: RideNumber, doors: Look, errors: Errors }
+pub data Result { ride: RideNumber, doors: DoorTime, errors: Errors }
 
 pub data Signed { result: Result, name: Name }
 
@@ -45,7 +45,7 @@ pub fn parse(line: Str) -> Reading {
   fields = fields_of(line)
   if fields.size <= fields_before_name { return :not_in_form }
   number = ride_number(fields[0]) else return :not_in_form
-  doors = Look.all.first_where(look => look.in_link == fields[1]) else return :not_in_form
+  doors = DoorTime.all.first_where(time => time.in_link == fields[1]) else return :not_in_form
   name = name_from(fields[fields_before_name]) else return :not_in_form
   sixteen = fields[2..fields_before_name]
   if not sixteen.all(is_whole_number) { return :not_in_form }

@@ -15,7 +15,7 @@ test "a line has the ride, the seconds, the errors in order and the name" {
 
 test "any line that's written reads back" (
   number: RideNumber,
-  doors: Look,
+  doors: DoorTime,
   sixteen: [Error; 16],
   typed: Text,
 ) {

@@ -5,8 +5,8 @@ import ../art/scene { Scene }
 import ../chime
 import ../elevator
 import ../rules/decor { Decor }
+import ../rules/door_time { DoorTime }
 import ../rules/kitchen
-import ../rules/look { Look }
 import ../rules/rect { Rect }
 import ../rules/ride { floors }
 import ../rules/things { Thing }
@@ -137,7 +137,7 @@ view Controls() {
       }
     </button>
     <div class="settings">
-      if elevator.is_in_lobby { <LookChooser/> }
+      if elevator.is_in_lobby { <DoorTimeChooser/> }
       <label>
         <input type="checkbox" role="switch" checked={chime.is_on} on.change={chime.turn(checked)}/>
         "Bell"
@@ -148,13 +148,16 @@ view Controls() {
   </div>
 }
 
-view LookChooser() {
+view DoorTimeChooser() {
   <div class="setting">
-    <span id="look-label">"The doors stay open for"</span>
-    <div class="segmented" role="group" aria-labelledby="look-label">
-      for look in Look.all {
-        <button aria-pressed={look == session.current.look} on.click={session.choose_look(look)}>
-          {look.title}
+    <span id="doors-label">"The doors stay open for"</span>
+    <div class="segmented" role="group" aria-labelledby="doors-label">
+      for doors in DoorTime.all {
+        <button
+          aria-pressed={doors == session.current.doors}
+          on.click={session.choose_doors(doors)}
+        >
+          {doors.title}
         </button>
       }
     </div>

@@ -94,7 +94,7 @@ view Rides(entries: List<Entry>) {
 view Overall(average: Average) {
   <p class="lead overall">
     "Over {average.rides.with_noun("ride", "rides")} "
-    if average.doors is some(look) { "at {look.title}" } else { "whose time was not recorded" }
+    if average.doors is some(doors) { "at {doors.title}" } else { "whose time was not recorded" }
     ", your edges averaged "
     <Length cm={average.cutting}/>
     " where they cut through something, and "

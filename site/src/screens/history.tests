@@ -3,7 +3,7 @@ import ../helpers {
   hands_shown, luck, wide_wins, mixed_errors, old_logbook, open_ride, play_by_keys, sentence,
   play_link_by_mouse,
 }
-import ../rules/look { Look }
+import ../rules/door_time { DoorTime }
 
 with test_tabs
 
@@ -40,7 +40,11 @@ test "each time has its own sentence, and an old entry keeps its figures" {
   set_time_limit(5m)
   tab = open_blank_tab()
   tab.store(:local, "logbook", old_logbook)
-  for (number, doors, error) in [(3, Look.long, 20), (1, Look.usual, 10), (2, Look.usual, -5)] {
+  for (number, doors, error) in [
+    (3, DoorTime.long, 20),
+    (1, DoorTime.usual, 10),
+    (2, DoorTime.usual, -5),
+  ] {
     play_link_by_mouse(tab, number, error, doors: doors)
   }
 

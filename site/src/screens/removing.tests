@@ -127,7 +127,7 @@ test "the question says if a time wasn't recorded, and the page says if a remova
 }
 
 // Ride 77 is from before sightings were kept, so only its entry says that it was seen.
-test "a removed ride is still seen, so a second look isn't logged or handed in" {
+test "a removed ride is still seen, so a later try isn't logged or handed in" {
   set_time_limit(120s)
   (name, number, left) = each(("Ride 1", 77, 11), ("Ride 2", 11, 77))
   tab = open_blank_tab()

@@ -23,7 +23,7 @@ pub view Reveal() {
         <b class="inward">{wording.percent(@areas.lost, @areas.shown)}</b> "."
       </h1>
       <p class="lead">{comparison.verdict(comparison.all_edges(@recalls))}</p>
-      <p class="note">"The doors were open for {session.current.look.title} on each floor."</p>
+      <p class="note">"The doors were open for {session.current.doors.title} on each floor."</p>
     </header>
     <Kitchens recalls={@recalls}/>
     <EdgeChart recalls={@recalls}/>

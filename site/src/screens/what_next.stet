@@ -21,7 +21,7 @@ pub BrowserCopier is Copier {
 }
 
 fn link_to_ride() -> Text {
-  query = "ride={session.current.ride.number}&doors={session.current.look.in_link}"
+  query = "ride={session.current.ride.number}&doors={session.current.doors.in_link}"
   "{window.location.origin}{window.location.pathname}?{query}"
 }
 

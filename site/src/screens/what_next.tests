@@ -3,7 +3,7 @@ import ../helpers {
   RefusingCopier, follow_link, hurry_through, open_ride, play, rect_drawn, time_picked,
 }
 import ../rules/decor
-import ../rules/look { Look }
+import ../rules/door_time { DoorTime }
 import ../rules/rect { Rect }
 
 with test_tabs
@@ -42,7 +42,7 @@ test "the copied link gives a friend the same ride and time, from its start" {
 }
 
 test "the reveal, the link and the next ride each have the time that was played at" {
-  (doors, seconds) = each((Look.usual, 2), (Look.long, 4))
+  (doors, seconds) = each((DoorTime.usual, 2), (DoorTime.long, 4))
   tab = open_ride(1234)
   hurry_through(tab, doors: doors)
   expect tab.is_visible("The doors were open for {seconds} seconds on each floor.")
