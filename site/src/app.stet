@@ -5,7 +5,7 @@ import ./elevator
 import ./screens/class_page { ClassPage }
 import ./screens/framing { Framing }
 import ./screens/glimpses { Glimpses }
-import ./screens/results { Reveal }
+import ./screens/reveal { Reveal }
 import ./screens/what_next { BrowserCopier, Copier }
 import ./seen
 import ./session

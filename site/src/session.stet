@@ -18,7 +18,7 @@ pub live entries = @saved.value.entries
 pub live is_ride_seen = seen.has(@current.ride.number, @saved.value)
 
 // Whether the ride that was just finished was kept out of the logbook.
-pub var is_repeat = false
+pub var is_kept_out = false
 
 // A link such as ?ride=1234 gives a friend the same kitchens.
 fn linked_number() -> RideNumber? { RideNumber.of(try (try router.query("ride")).to_int()) }
@@ -59,7 +59,7 @@ pub fn keep_frame() {
   @current.keep_frame()
   if @current.phase == :finished {
     played = @current
-    @is_repeat = not @saved.change(it => it.record(played))
+    @is_kept_out = not @saved.change(it => it.record(played))
   }
 }
 
@@ -105,5 +105,5 @@ pub action ask_to_clear_logbook() {
 pub fn clear_logbook() {
   @saved.set(Logbook {})
   seen.forget_all()
-  @is_repeat = false
+  @is_kept_out = false
 }

@@ -6,11 +6,11 @@ import ./result_line { Result }
 
 pub type Offer = this_try(Result) | logged_try(Result) | none_logged | logged_too_early
 
-// A first try doesn't need the logbook, which may have been full. `is_repeat` says that it was kept
-// out because another tab's first try got there sooner, and a browser only has one result to give.
-pub fn for_game(played: Game, is_repeat: Bool, entries: [Entry]) -> Offer {
+// A first try doesn't need the logbook, which may have been full. `is_kept_out` says that another
+// tab's first try got there sooner, and a browser only has one result to give.
+pub fn for_game(played: Game, is_kept_out: Bool, entries: [Entry]) -> Offer {
   spec number = played.ride.number
-  spec is_own = played.phase == :finished and played.attempt == :first and not is_repeat
+  spec is_own = played.phase == :finished and played.attempt == :first and not is_kept_out
   claim (result is :this_try(_)) == is_own
   claim if result is :this_try(own) {
     own == Result { ride: number, doors: played.doors, errors: errors.made_in(played) }
@@ -31,7 +31,7 @@ pub fn for_game(played: Game, is_repeat: Bool, entries: [Entry]) -> Offer {
   }
 
   ride = played.ride.number
-  if played.phase == :finished and played.attempt == :first and not is_repeat {
+  if played.phase == :finished and played.attempt == :first and not is_kept_out {
     return :this_try(Result { ride, doors: played.doors, errors: errors.made_in(played) })
   }
 

@@ -8,7 +8,7 @@ import ../rules/score
 import ../rules/wording
 import ./class_kitchens { ClassKitchens }
 import ./dot_chart { DotChart }
-import ./history { Length }
+import ./logbook_section { Length }
 import ./shows_of_hands { ShowsOfHands }
 
 pub view ClassPool(pool: Pool) {

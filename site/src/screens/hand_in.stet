@@ -10,7 +10,7 @@ var name = ""
 
 pub view HandIn() {
   <section class="hand-in" aria-label="Hand in your result">
-    match offer.for_game(session.current, session.is_repeat, session.entries) {
+    match offer.for_game(session.current, session.is_kept_out, session.entries) {
       :this_try(own) => {
         <p class="offer">"In a class? Copy your result, and send it to your teacher."</p>
         <Signing result={own}/>

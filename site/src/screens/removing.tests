@@ -86,7 +86,7 @@ test "removing the ride that was just finished changes the verdict, and nothing 
   tab = open_blank_tab()
   for number in 11..=16 { play_link_by_mouse(tab, number, 10) }
   expect hands_shown(tab, ".rides")[0] == "6 0 0 {wide_wins}"
-  above = css(".reveal > :not(.history)")
+  above = css(".reveal > :not(.logbook)")
   (words, things) = (tab.texts(above), things_drawn(tab, "figure"))
   frame = rect_drawn(tab, "figure .answer")
   remove(tab, "Ride 6")
@@ -108,8 +108,8 @@ test "a time with no rides left loses its sentence, and the last ride takes the 
   tab.click("Remove it")
   expect has_one_sentence(tab, "1 ride", "+10 cm") and rows(tab) == ["Ride 1 +10 cm"]
   remove(tab, "Ride 1")
-  expect tab.has_text(css(".history"), "Ride again to start a logbook") and logged(tab) == []
-  expect tab.is_focused(css(".history"))
+  expect tab.has_text(css(".logbook"), "Ride again to start a logbook") and logged(tab) == []
+  expect tab.is_focused(css(".logbook"))
 }
 
 test "the question says if a time wasn't recorded, and the page says if a removal can't be saved" {
@@ -150,7 +150,7 @@ test "a yes after another tab has cleared the logbook leaves the ride forgotten"
   second.click("Clear the logbook")
   second.click("Clear it")
   first.click("Remove it")
-  expect logged(first) == [] and first.is_focused(css(".history"))
+  expect logged(first) == [] and first.is_focused(css(".logbook"))
   first.visit("/?ride=11")
   expect not first.is_visible(lobby_warning)
 }
@@ -172,7 +172,7 @@ test "a yes removes the ride that was asked about, or nothing, whatever another 
   }
 }
 
-fn has_focus_in_logbook(tab: BrowserTab) -> Bool { tab.count(css(".history:focus-within")) == 1 }
+fn has_focus_in_logbook(tab: BrowserTab) -> Bool { tab.count(css(".logbook:focus-within")) == 1 }
 
 // Its edges are all as many centimeters too wide as its number.
 fn entry_of(ride: RideNumber) -> Entry {

@@ -1,5 +1,5 @@
-.history { display: grid; grid-template-columns: minmax(0, 1fr); gap: 1.5rem; outline: none; }
-.history > .note { justify-self: center; text-align: center; }
+.logbook { display: grid; grid-template-columns: minmax(0, 1fr); gap: 1.5rem; outline: none; }
+.logbook > .note { justify-self: center; text-align: center; }
 
 .rides { display: grid; grid-template-columns: minmax(0, 1fr); gap: 0.8rem; container-type: inline-size; }
 h2 { font-size: clamp(1.6rem, 2.6vw, 2rem); }

@@ -6,8 +6,8 @@ import ../session
 import ./class_page { ClassLink }
 import ./edge_chart { EdgeChart }
 import ./hand_in { HandIn }
-import ./history { History }
 import ./kitchens { Kitchens }
+import ./logbook_section { LogbookSection }
 import ./what_next { WhatNext }
 
 pub view Reveal() {
@@ -29,6 +29,6 @@ pub view Reveal() {
     <EdgeChart recalls={@recalls}/>
     <div class="for-a-class"><HandIn/><ClassLink/></div>
     <WhatNext/>
-    <History/>
+    <LogbookSection/>
   </main>
 }

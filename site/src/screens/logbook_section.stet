@@ -3,24 +3,34 @@ import fields
 import extra/data_table
 import widgets/dialog
 import ../rules/logbook { Average, Entry }
+import ../rules/ride { RideNumber }
 import ../rules/wording
 import ../session
 import ./shows_of_hands { ShowsOfHands }
 
-// `ride` is a row's place, which changes as others are removed, and `number` is its ride's own. The
+// `place` counts from the oldest entry, and changes as others are removed. The
 // shares are in hundredths of a percent, so that the table sorts them as numbers.
-data Row { ride: Int, number: Int, doors: Text, imagined: Int, lost: Int, cutting: Int, clear: Int }
+data Row {
+  place: Int,
+  ride: RideNumber,
+  doors: Text,
+  imagined: Int,
+  lost: Int,
+  cutting: Int,
+  clear: Int,
+}
+
 Row is fields.Fields
 
-fn Row.name(self) -> Text { "Ride {@ride}" }
+fn Row.name(self) -> Text { "Ride {@place}" }
 
 const whole_share = 10_000
 
 fn row_for(position: Int, entry: Entry) -> Row {
   (cutting, clear) = logbook.means([entry])
   Row {
-    ride: position + 1,
-    number: entry.ride,
+    place: position + 1,
+    ride: entry.ride,
     doors: entry.doors?.title else "not recorded",
     imagined: whole_share * entry.imagined / entry.shown,
     lost: whole_share * entry.lost / entry.shown,
@@ -29,9 +39,9 @@ fn row_for(position: Int, entry: Entry) -> Row {
   }
 }
 
-pub view History() {
-  <section class="history" tabindex="-1">
-    if session.is_repeat {
+pub view LogbookSection() {
+  <section class="logbook" tabindex="-1">
+    if session.is_kept_out {
       <p class="note">"You’d seen this ride before, so this try isn’t in your logbook."</p>
     }
     if not session.entries.is_empty() {
@@ -48,7 +58,7 @@ pub view History() {
 view Rides(entries: List<Entry>) {
   live rows = List.filled_by(entries.size, i => row_for(i, entries[i]))
   live columns = [
-    data_table.column("ride", "Ride", width: 88),
+    data_table.column("place", "Ride", width: 88),
     data_table.column("doors", "Doors", width: 160),
     data_table.column("imagined", "Imagined", width: 108, numeric: true),
     data_table.column("lost", "Lost", width: 96, numeric: true),
@@ -57,7 +67,7 @@ view Rides(entries: List<Entry>) {
     data_table.actions_column("Remove", width: 100),
   ]
   live table =
-    data_table.table(@rows, row => "{row.number}", @columns, default_sort: "-ride", is_paged: false)
+    data_table.table(@rows, row => "{row.ride}", @columns, default_sort: "-place", is_paged: false)
 
   <div class="rides">
     <h2>"Your logbook"</h2>
@@ -76,7 +86,7 @@ view Rides(entries: List<Entry>) {
           "actions" => <button
             class="small"
             aria-label="Remove {row.name()}"
-            on.click={session.ask_to_remove(entries[row.ride - 1], row.name())}
+            on.click={session.ask_to_remove(entries[row.place - 1], row.name())}
           >
             "Remove"
           </button>

@@ -30,10 +30,10 @@ test "a lone ride has a logbook, and a reveal with no entry says how to start on
   tab = open_ride(1)
   play_by_keys(tab, 1, mixed_errors)
   expect tab.texts(css(".rides td:first-child")) == ["Ride 1"]
-  expect not tab.has_text(css(".history"), "Ride again to start a logbook")
+  expect not tab.has_text(css(".logbook"), "Ride again to start a logbook")
   tab.store(:local, "logbook", none)
   expect not tab.is_visible("Your logbook")
-  expect tab.has_text(css(".history"), "Ride again to start a logbook")
+  expect tab.has_text(css(".logbook"), "Ride again to start a logbook")
 }
 
 test "each time has its own sentence, and an old entry keeps its figures" {
@@ -112,9 +112,9 @@ test "a second try at a ride isn't logged, even if both were under way at once" 
   (first, second) = (open_ride(1), open_ride(1))
   play_by_keys(first, 1, mixed_errors)
   saved = first.stored(:local, "logbook")
-  expect saved is not none and not first.has_text(css(".history"), "seen this ride before")
+  expect saved is not none and not first.has_text(css(".logbook"), "seen this ride before")
   play_by_keys(second, 1, mixed_errors.reversed())
-  expect second.has_text(css(".history"), "seen this ride before")
+  expect second.has_text(css(".logbook"), "seen this ride before")
   expect second.stored(:local, "logbook") == saved
 }
 
@@ -134,7 +134,7 @@ test "the focus stays where the logbook was, once it's cleared" {
   tab = tab_with_logbook(old_logbook)
   tab.press_in("Clear the logbook", "enter")
   tab.press_in("Clear it", "enter")
-  expect not tab.is_visible("Your logbook") and tab.is_focused(css(".history"))
+  expect not tab.is_visible("Your logbook") and tab.is_focused(css(".logbook"))
 }
 
 test "a damaged logbook doesn't spoil the reveal" {
