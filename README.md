@@ -139,7 +139,7 @@ Stet's proofs about pages are experimental.
 | The logbook is only cleared after a yes | Clearing, which also forgets what was seen, only runs after a yes in a dialog | app.stet |
 | A ride is only removed after a yes | Removing only runs after a yes to the question about that entry | app.stet |
 | Only four steps save anything | They are clearing, removing, keeping a frame and noting a ride as seen. "Show the kitchens" can only use the last | app.stet, class_kitchens.stet |
-| A refused copy isn't taken for a success | A copy counts as made just when the clipboard said so | what_next.stet |
+| A refused copy isn't taken for a success | A copy counts as made just when the clipboard said so | copier.stet |
 
 These say when the page may save, and not what it saves. So it's only tested that removing, keeping a frame and noting a ride as seen lose no other entry, and that the class page never changes the logbook.
 

@@ -1,12 +1,12 @@
 import router
 import widgets/dialog
 import ./chime { Speaker, WebAudio }
+import ./copier { BrowserCopier, Copier }
 import ./elevator
 import ./screens/class_page { ClassPage }
 import ./screens/framing { Framing }
 import ./screens/glimpses { Glimpses }
 import ./screens/reveal { Reveal }
-import ./screens/what_next { BrowserCopier, Copier }
 import ./seen
 import ./session
 

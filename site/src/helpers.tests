@@ -1,13 +1,13 @@
 // Steps that the page's tests share.
 import json
 import test_tabs { BrowserTab, css, open_blank_tab, wait }
+import ./copier { Copier }
 import ./rules/decor
 import ./rules/door_time { DoorTime }
 import ./rules/logbook { Entry, Logbook }
 import ./rules/rect { Rect, Side }
 import ./rules/ride { Ride, floors }
 import ./rules/stop { Stop }
-import ./screens/what_next { Copier }
 
 // The bell is turned off, since sound would move every test from the simulated browser to Chromium.
 pub fn follow_link(tab: BrowserTab, link: Str) {

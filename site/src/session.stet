@@ -7,6 +7,7 @@ import ./rules/game { Game }
 import ./rules/logbook { Entry, Logbook }
 import ./rules/rect { Side }
 import ./rules/ride { Ride, RideNumber }
+import ./rules/wording
 import ./seen
 
 pub var current =
@@ -72,9 +73,8 @@ pub action ask_to_remove(entry: Entry, name: Text) {
 }
 
 pub fn confirm_removal(entry: Entry, name: Str) -> Bool {
-  time = if entry.doors is some(doors) { "at {doors.title}" } else { "whose time was not recorded" }
   await dialog.confirm(
-    "Remove {name}, {time}?",
+    "Remove {name}, {wording.at_time(entry.doors)}?",
     detail: "This can’t be undone. Remove a ride because it was spoiled, and never for its result.",
     accept: "Remove it",
     decline: "Keep it",

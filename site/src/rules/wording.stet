@@ -1,4 +1,5 @@
-// Puts a score's numbers into words.
+// Puts a ride's numbers into words.
+import ./door_time { DoorTime }
 import ./score
 import ./things { Thing }
 
@@ -28,6 +29,11 @@ pub fn miss(overshoot: Int) -> Text {
     :inward => "{-overshoot} cm too tight"
     :level => "exact"
   }
+}
+
+// Follows the rides that it describes, as in "2 rides at 1 second".
+pub fn at_time(doors: DoorTime?) -> Text {
+  if doors is some(time) { "at {time.title}" } else { "whose time was not recorded" }
 }
 
 // Counts things by name, as in "jar ×2, clock".

@@ -8,11 +8,11 @@ import ../rules/score
 import ../rules/wording
 import ./class_kitchens { ClassKitchens }
 import ./dot_chart { DotChart }
-import ./logbook_section { Length }
+import ./length { Length }
 import ./shows_of_hands { ShowsOfHands }
 
 pub view ClassPool(pool: Pool) {
-  live title = "Ride {pool.ride} at {pool.doors.title}"
+  live title = "Ride {pool.ride} {wording.at_time(pool.doors)}"
   live reach = dots.reach(pool)
 
   <section class="pool" aria-label={@title}>

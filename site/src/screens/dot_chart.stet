@@ -2,7 +2,7 @@
 import ../rules/dots
 import ../rules/pool { Measure, Pool }
 import ../rules/wording
-import ./logbook_section { Length }
+import ./length { Length }
 
 // The chart's own units have zero in the middle, and its baseline at y = 0.
 const half_width = 200.0

@@ -9,7 +9,7 @@ header { display: flex; gap: 1rem; align-items: center; margin-bottom: 0.4rem; }
 h3 { margin: 0; font-size: 1rem; }
 .emblem { flex: none; width: 3.75rem; border-radius: 4px; }
 .mean { color: var(--muted-foreground); }
-.mean b { font: 500 2rem/1.2 var(--font-heading); }
+.mean :global(b) { font: 500 2rem/1.2 var(--font-heading); white-space: normal; }
 
 .axis { display: grid; grid-template-columns: repeat(2, minmax(0, 1fr)); gap: 1rem; margin-inline: 7rem 3.75rem; color: var(--muted-foreground); font-size: 0.75rem; white-space: nowrap; }
 .axis :first-child { justify-self: end; }
@@ -17,7 +17,7 @@ h3 { margin: 0; font-size: 1rem; }
 ul { margin: 0; padding: 0; list-style: none; }
 li { display: grid; grid-template-columns: 7rem minmax(0, 1fr) 3.75rem; align-items: center; margin: 0; font-size: 0.88rem; }
 li span { color: var(--muted-foreground); }
-li b { text-align: right; white-space: nowrap; font-variant-numeric: tabular-nums; }
+li :global(b) { text-align: right; font-variant-numeric: tabular-nums; }
 li svg { width: 100%; height: 26px; overflow: visible; }
 
 .bar { fill: var(--lean); }

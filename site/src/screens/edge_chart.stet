@@ -3,6 +3,7 @@ import ../rules/comparison { Group }
 import ../rules/score { Recall }
 import ../rules/view { EdgeKind }
 import ../rules/wording
+import ./length { Length }
 
 pub view EdgeChart(recalls: List<Recall>) {
   live cutting = comparison.group(recalls, :cutting)
@@ -38,9 +39,7 @@ view Bars(kind: EdgeKind, group: Group, reach: Int) {
       <Emblem kind={kind}/>
       <div>
         <h3>{title_of(kind)}</h3>
-        <p class="mean">
-          <b class={wording.lean_of(@mean).name}>{wording.signed_cm(@mean)}</b>" on average"
-        </p>
+        <p class="mean"><Length cm={@mean}/>" on average"</p>
       </div>
     </header>
     <div class="axis" aria-hidden="true"><span>"← too tight"</span><span>"too wide →"</span></div>
@@ -65,7 +64,7 @@ view Bars(kind: EdgeKind, group: Group, reach: Int) {
               y2="100%"
             />
           </svg>
-          <b>{wording.signed_cm(edge.overshoot)}</b>
+          <Length cm={edge.overshoot}/>
         </li>
       }
     </ul>

@@ -1,9 +1,9 @@
 // Copies a first try's result, for a class to pool.
 import unicode
+import ../copier { Copier }
 import ../rules/offer
 import ../rules/result_line { Result, Signed, longest_name }
 import ../session
-import ./what_next { Copier }
 
 // It's kept from the lobby to the reveal, and is never saved.
 var name = ""

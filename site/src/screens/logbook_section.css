@@ -6,7 +6,6 @@ h2 { font-size: clamp(1.6rem, 2.6vw, 2rem); }
 .overall { color: var(--foreground); }
 .rides > :global(.shows) { margin-bottom: 0.8rem; font-size: 0.9rem; }
 .rides :global(table) { max-width: 52rem; }
-b { white-space: nowrap; }
 
 /* The columns' widths are in pixels, and their padding is in rem, so large text needs them wider. */
 .rides :global(th) { width: calc(var(--width) + 5 * max(0px, 1rem - 16px)); }

@@ -6,6 +6,7 @@ import ../rules/logbook { Average, Entry }
 import ../rules/ride { RideNumber }
 import ../rules/wording
 import ../session
+import ./length { Length }
 import ./shows_of_hands { ShowsOfHands }
 
 // `place` counts from the oldest entry, and changes as others are removed. The
@@ -103,15 +104,10 @@ view Rides(entries: List<Entry>) {
 
 view Overall(average: Average) {
   <p class="lead overall">
-    "Over {average.rides.with_noun("ride", "rides")} "
-    if average.doors is some(doors) { "at {doors.title}" } else { "whose time was not recorded" }
+    "Over {average.rides.with_noun("ride", "rides")} {wording.at_time(average.doors)}"
     ", your edges averaged "
     <Length cm={average.cutting}/>
     " where they cut through something, and "
     <Length cm={average.clear}/> " where they crossed bare wall."
   </p>
-}
-
-pub view Length(cm: Int) {
-  <b class={wording.lean_of(cm).name}>{wording.signed_cm(cm)}</b>
 }

@@ -1,24 +1,10 @@
 // Offers another ride, and a link to this one.
 import browser
+import ../copier { Copier }
 import ../elevator
 import ../session
 
 type Copying = not_tried | copied | refused
-
-// A test's browser never refuses to copy, so a test refuses here.
-pub port Copier {
-  write(text: Str) within forever -> written | refused
-}
-
-pub data BrowserCopier {}
-
-pub BrowserCopier is Copier {
-  fn write(self, text: Str) -> Copier.write {
-    claim (result is :written) == (Clipboard.write(text) returned true)
-
-    if await Clipboard.write(text) { :written } else { :refused }
-  }
-}
 
 fn link_to_ride() -> Text {
   query = "ride={session.current.ride.number}&doors={session.current.doors.in_link}"
