@@ -196,7 +196,8 @@ Eight edges of each kind make a demonstration, and not a study. The two kinds ar
 | art/ | The SVG drawings |
 | screens/ | The glimpses, the framing, the reveal and the class page |
 | sight/ | The tests that read screenshots, and the small Node program that decodes those for them |
-| session.stet, seen.stet, elevator.stet, chime.stet | The page's state, the rides that it has seen, the doors' timing and the bell |
+| session.stet, link.stet, saved_logbook.stet, seen.stet | The game, its link, the logbook and the rides that were seen |
+| elevator.stet, chime.stet, copier.stet | The doors' timing, the bell and the clipboard |
 
 The scripts in test/ drive the built page at other font sizes, which a page test can't set.
 

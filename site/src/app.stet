@@ -3,9 +3,11 @@ import widgets/dialog
 import ./chime { Speaker, WebAudio }
 import ./copier { BrowserCopier, Copier }
 import ./elevator
+import ./saved_logbook
 import ./screens/class_page { ClassPage }
 import ./screens/framing { Framing }
 import ./screens/glimpses { Glimpses }
+import ./screens/logbook_questions
 import ./screens/reveal { Reveal }
 import ./seen
 import ./session
@@ -16,21 +18,21 @@ with Speaker = WebAudio {}
 // The logbook is only cleared after a yes, and an entry is only removed after a yes to the question
 // about that entry. Nothing else but keeping a frame writes to it. `seen.add` has a slot of its
 // own.
-claim before session.clear_logbook() { dialog.confirm returned true }
+claim before saved_logbook.clear() { dialog.confirm returned true }
 
-claim before session.remove_entry(chosen) {
-  dialog.confirm returned true and session.confirm_removal(entry: chosen) returned true
+claim before saved_logbook.remove(chosen) {
+  dialog.confirm returned true and logbook_questions.confirm_removal(entry: chosen) returned true
 }
 
 claim never uses Storage.set except [
-  session.clear_logbook,
-  session.remove_entry,
+  saved_logbook.clear,
+  saved_logbook.remove,
   session.keep_frame,
   seen.add,
 ]
 
 // What was seen is only forgotten along with the logbook.
-claim never uses seen.forget_all except [session.clear_logbook]
+claim never uses seen.forget_all except [saved_logbook.clear]
 
 // A ride isn't saved until it's finished.
 task guard_ride {

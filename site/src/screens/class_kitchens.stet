@@ -5,8 +5,8 @@ import ../rules/rect { Rect }
 import ../rules/ride { Ride }
 import ../rules/room
 import ../rules/stop { Stop }
+import ../saved_logbook
 import ../seen
-import ../session
 
 pub view ClassKitchens(pool: Pool) {
   // Showing the kitchens never writes the logbook.
@@ -17,7 +17,7 @@ pub view ClassKitchens(pool: Pool) {
   live warning_id: HtmlName = "kitchens-warning-{pool.ride}-{pool.doors.name}"
 
   fn show() {
-    _ = session.see(pool.ride)
+    _ = saved_logbook.see(pool.ride)
     @shown = Ride(pool.ride)
   }
 

@@ -1,6 +1,6 @@
 // Where a teacher pastes a class's results.
-import browser
 import unicode
+import ../link
 import ../rules/pool
 import ../rules/roll { KnownRides, LeftOut, Reason, Roll, most_lines }
 import ./class_pool { ClassPool }
@@ -45,7 +45,7 @@ pub view ClassPage() {
 }
 
 view HowTo() {
-  var example = "{window.location.origin}{window.location.pathname}?ride=1234&doors=2"
+  var example = link.address_of(1234, :usual)
 
   <section class="how-to">
     <h2>"How to run a class"</h2>

@@ -4,6 +4,7 @@ import ../art/cabin { Cabin }
 import ../art/scene { Scene }
 import ../chime
 import ../elevator
+import ../link
 import ../rules/decor { Decor }
 import ../rules/door_time { DoorTime }
 import ../rules/kitchen
@@ -97,7 +98,7 @@ view Controls() {
   live glimpsed = session.current.glimpsed
   live is_moving = elevator.visit_next_floor.running
   live is_warned = elevator.is_in_lobby and session.is_ride_seen
-  live is_link_wrong = elevator.is_in_lobby and session.is_link_wrong
+  live is_link_wrong = elevator.is_in_lobby and link.is_wrong
 
   fn go() {
     if @glimpsed == floors { return session.start_framing() }

@@ -3,6 +3,7 @@ import unicode
 import ../copier { Copier }
 import ../rules/offer
 import ../rules/result_line { Result, Signed, longest_name }
+import ../saved_logbook
 import ../session
 
 // It's kept from the lobby to the reveal, and is never saved.
@@ -10,7 +11,7 @@ var name = ""
 
 pub view HandIn() {
   <section class="hand-in" aria-label="Hand in your result">
-    match offer.for_game(session.current, session.is_kept_out, session.entries) {
+    match offer.for_game(session.current, saved_logbook.is_kept_out, saved_logbook.entries) {
       :this_try(own) => {
         <p class="offer">"In a class? Copy your result, and send it to your teacher."</p>
         <Signing result={own}/>

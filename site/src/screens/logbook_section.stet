@@ -5,8 +5,9 @@ import widgets/dialog
 import ../rules/logbook { Average, Entry }
 import ../rules/ride { RideNumber }
 import ../rules/wording
-import ../session
+import ../saved_logbook
 import ./length { Length }
+import ./logbook_questions
 import ./shows_of_hands { ShowsOfHands }
 
 // `place` counts from the oldest entry, and changes as others are removed. The
@@ -42,11 +43,11 @@ fn row_for(position: Int, entry: Entry) -> Row {
 
 pub view LogbookSection() {
   <section class="logbook" tabindex="-1">
-    if session.is_kept_out {
+    if saved_logbook.is_kept_out {
       <p class="note">"You’d seen this ride before, so this try isn’t in your logbook."</p>
     }
-    if not session.entries.is_empty() {
-      <Rides entries={session.entries}/>
+    if not saved_logbook.entries.is_empty() {
+      <Rides entries={saved_logbook.entries}/>
     } else {
       <p class="note">
         "Ride again to start a logbook. A lean shows more clearly over several rides."
@@ -87,7 +88,7 @@ view Rides(entries: List<Entry>) {
           "actions" => <button
             class="small"
             aria-label="Remove {row.name()}"
-            on.click={session.ask_to_remove(entries[row.place - 1], row.name())}
+            on.click={logbook_questions.ask_to_remove(entries[row.place - 1], row.name())}
           >
             "Remove"
           </button>
@@ -97,7 +98,7 @@ view Rides(entries: List<Entry>) {
     </data_table.Table>
     <p class="note">
       "It’s kept only in this browser. "
-      <button class="link" on.click={session.ask_to_clear_logbook()}>"Clear the logbook"</button>
+      <button class="link" on.click={logbook_questions.ask_to_clear()}>"Clear the logbook"</button>
     </p>
   </div>
 }

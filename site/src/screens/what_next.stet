@@ -1,19 +1,14 @@
 // Offers another ride, and a link to this one.
-import browser
 import ../copier { Copier }
 import ../elevator
+import ../link
 import ../session
 
 type Copying = not_tried | copied | refused
 
-fn link_to_ride() -> Text {
-  query = "ride={session.current.ride.number}&doors={session.current.doors.in_link}"
-  "{window.location.origin}{window.location.pathname}?{query}"
-}
-
 pub view WhatNext() {
   var copying = Copying.not_tried
-  var address = link_to_ride()
+  var address = link.address_of(session.current.ride.number, session.current.doors)
 
   fn ride_again() {
     Window.scroll("html", 0, 0)

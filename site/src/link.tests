@@ -1,10 +1,10 @@
 // A link gives the ride that it names, or says that it can't, and picks the doors' time.
 import test_tabs { css, open_blank_tab, open_tab, wait }
-import ../helpers {
+import ./helpers {
   expect_things, follow_link, glimpse_next, hand_in, keep_every_frame, lobby_warning, logged,
   tenths_open, things_drawn, time_picked,
 }
-import ../rules/ride { Ride }
+import ./rules/ride { Ride }
 
 with test_tabs
 
