@@ -122,7 +122,7 @@ Views are tried at random until one has both kinds of edge and room to err. So t
 | Rule | What's proved | Where |
 |-|-|-|
 | Only a first try is handed in | A finished first try offers its own result, unless it's told that another tab logged the ride sooner. Any other try can only offer the ride's entry in the logbook | offer.stet, logbook.stet, errors.stet |
-| The class page agrees with the reveal | A real ride's sixteen errors are never called impossible, and give the same frames, areas and totals as its reveal | errors.stet, person.stet |
+| The class page agrees with the reveal | A real ride's sixteen errors are never called impossible, and give the same frames, areas and totals as its reveal | errors.stet, figures.stet, person.stet |
 | A name counts at most once for a ride | Results with the same ride and name don't count at all if they differ. Two names are the same if they differ only in capitals, though Turkish İ and ı aren't matched with i and I | roll.stet |
 | One result counts once | Every result that doesn't clash counts just once, under however many names, and has the name that came first. Order and repeats don't change which results count. That the middle figures and shows of hands then stay the same is only tested | roll.stet |
 | Nothing pooled mixes times | Everyone who counts is in one group, with just the people who share her ride and time. Groups go by ride and then time | pool.stet |

@@ -154,7 +154,7 @@ fn finish(tab: BrowserTab, mark: Int) {
 }
 
 fn marks_logged(tab: BrowserTab) -> List<Int> {
-  logged(tab).map(entry => entry.cutting + entry.clear)
+  logged(tab).map(entry => entry.figures.value.cutting + entry.figures.value.clear)
 }
 
 type Move =

@@ -1,4 +1,5 @@
 // A show of hands counts which way each person or ride went, and tells a lean from luck.
+import ./figures { Figures }
 
 pub data Hands { above: Size, below: Size, tied: Size }
 
@@ -22,13 +23,10 @@ pub fn Hands.verdict(self) -> Verdict {
   if @above > @below { :above } else { :below }
 }
 
-// One ride's errors, added up over its cutting edges and over its clear ones.
-pub data Totals { cutting: Int, clear: Int }
-
 // `lean` has too wide above too tight, and `cut` has the cutting edges above the clear ones.
 pub data Shows { lean: Hands, cut: Hands }
 
-pub fn shows(rides: [Totals]) -> Shows {
+pub fn shows(rides: [Figures]) -> Shows {
   claim result.lean.above == rides.count(ride => ride.cutting + ride.clear > 0)
   claim result.lean.below == rides.count(ride => ride.cutting + ride.clear < 0)
   claim result.lean.tied == rides.count(ride => ride.cutting + ride.clear == 0)

@@ -29,7 +29,7 @@ test "people with no lean are told of one less than once in twenty, in any class
 
 test "a total of one centimeter is a hand, though its average rounds to nothing" {
   rides = [(1, 0), (0, 1), (5, 5), (-1, 0), (3, -3), (-4, 2)].map(((cutting, clear)) => {
-    Totals { cutting, clear }
+    Figures { shown: 1, imagined: 0, lost: 0, cutting, clear }
   })
 
   expect shows(rides) == Shows {

@@ -1,3 +1,4 @@
+import ./figures { Total }
 import ./helpers { finished_game }
 import ./rect { Rect }
 import ./ride { Ride }
@@ -22,6 +23,16 @@ test "a logbook is saved in the form that it has always had" {
   expect json.encode(book) == saved and json.decode<Logbook>(saved) == book
 }
 
+fn entry_of(
+  ride: RideNumber,
+  cutting: Total = 0,
+  clear: Total = 0,
+  doors: DoorTime? = none,
+) -> Entry {
+  found = Figures { shown: 1, imagined: 0, lost: 0, cutting, clear }
+  Entry { ride, figures: format.Flat(found), doors }
+}
+
 test "the averages come in the order 1, 2, 4 seconds and not recorded, however the rides came" {
   times: List<DoorTime?> = [
     none,
@@ -32,15 +43,7 @@ test "the averages come in the order 1, 2, 4 seconds and not recorded, however t
     none,
   ]
   entries = List.filled_by(times.size, i => {
-    Entry {
-      ride: i + 1,
-      shown: 1,
-      imagined: 0,
-      lost: 0,
-      cutting: 8 * i,
-      clear: -8 * i * i,
-      doors: times[i],
-    }
+    entry_of(i + 1, cutting: 8 * i, clear: -8 * i * i, doors: times[i])
   })
 
   expect averages(entries) == [
@@ -50,10 +53,6 @@ test "the averages come in the order 1, 2, 4 seconds and not recorded, however t
     Average { doors: none, rides: 2, cutting: 3, clear: -13 },
   ]
   expect averages([]) == []
-}
-
-fn entry_of(ride: RideNumber, cutting: Total = 0) -> Entry {
-  Entry { ride, shown: 1, imagined: 0, lost: 0, cutting, clear: 0, doors: none }
 }
 
 test "removing an entry leaves the others in their order, though their figures are the same" {

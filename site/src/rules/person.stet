@@ -1,13 +1,12 @@
 // Someone's handed-in result, scored as her reveal scored it.
 import unicode
-import ./comparison
 import ./errors
+import ./figures { Figures }
 import ./game { Game }
-import ./hands { Totals }
 import ./rect { Rect }
 import ./result_line { Name, Result, Signed }
 import ./ride { Ride }
-import ./score { Areas }
+import ./score
 
 pub type Person {
   pub readonly name: Name,
@@ -15,8 +14,7 @@ pub type Person {
   pub readonly name_key: Text,
   pub readonly result: Result,
   pub readonly frames: List<Rect>,
-  pub readonly areas: Areas,
-  pub readonly totals: Totals,
+  pub readonly figures: Figures,
 }
 
 // This is none if she has a frame that no player could make.
@@ -35,28 +33,19 @@ pub fn scored(signed: Signed, ride: Ride) -> Person? {
     name_key: unicode.name_key(signed.name),
     result: signed.result,
     frames: recalls.map(recall => recall.answer),
-    areas: score.areas(recalls),
-    totals: Totals {
-      cutting: comparison.group(recalls, :cutting).total(),
-      clear: comparison.group(recalls, :clear).total(),
-    },
+    figures: Figures(recalls),
   }
 }
 
-// A real ride is never refused, and gets the frames, areas and totals that its reveal had.
+// A real ride is never refused, and gets the frames and figures that its reveal had.
 pub proof fn agrees_with_the_reveal(played: Game, signed: Signed) {
   require played.phase == :finished and signed.result.ride == played.ride.number
   require errors.made_in(played) returns _ and signed.result.errors == errors.made_in(played)
 
   claim if scored(signed, played.ride) returns found {
-    all = score.recalls(played)
     found is some(person)
       and person.frames == played.answers
-      and person.areas.shown == all.sum(recall => score.shown_area(recall))
-      and person.areas.imagined == all.sum(recall => score.imagined_area(recall))
-      and person.areas.lost == all.sum(recall => score.lost_area(recall))
-      and person.totals.cutting == all.sum(recall => comparison.error_of_kind(recall, :cutting))
-      and person.totals.clear == all.sum(recall => comparison.error_of_kind(recall, :clear))
+      and figures.are_true_of(person.figures, score.recalls(played))
   }
 
   errors.errors_give_back_the_answers(played)

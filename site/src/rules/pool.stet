@@ -1,6 +1,7 @@
 // Pools the people who took one ride at one time.
 import ./door_time { DoorTime }
-import ./hands { Shows, Totals }
+import ./figures { Figures, edges_of_a_kind }
+import ./hands { Shows }
 import ./person { Person }
 import ./ride { RideNumber }
 import ./score
@@ -56,27 +57,27 @@ pub fn pools(people: [Person]) -> List<Pool> {
   found
 }
 
-pub fn Pool.shows(self) -> Shows { hands.shows(@people.map(one => one.totals)) }
+pub fn Pool.shows(self) -> Shows { hands.shows(@people.map(one => one.figures)) }
 
 // A person's average is her total over this many edges.
 pub table Measure | title: Str            | edges: Int {
-  all_edges       | "All edges"           | 16
-  cutting         | "Cutting edges"       | 8
-  clear           | "Clear edges"         | 8
-  difference      | "Cutting minus clear" | 8
+  all_edges       | "All edges"           | 2 * edges_of_a_kind
+  cutting         | "Cutting edges"       | edges_of_a_kind
+  clear           | "Clear edges"         | edges_of_a_kind
+  difference      | "Cutting minus clear" | edges_of_a_kind
 }
 
-pub fn Measure.total(self, totals: Totals) -> Int {
+pub fn Measure.total(self, ride: Figures) -> Int {
   match self {
-    :all_edges => totals.cutting + totals.clear
-    :cutting => totals.cutting
-    :clear => totals.clear
-    :difference => totals.cutting - totals.clear
+    :all_edges => ride.cutting + ride.clear
+    :cutting => ride.cutting
+    :clear => ride.clear
+    :difference => ride.cutting - ride.clear
   }
 }
 
 pub fn Pool.totals(self, measure: Measure) -> List<Int> {
-  @people.map(one => measure.total(one.totals))
+  @people.map(one => measure.total(one.figures))
 }
 
 pub fn Pool.middle(self, measure: Measure) -> Int { median(@totals(measure), measure.edges) }

@@ -2,9 +2,9 @@
 import fields
 import extra/data_table
 import ../rules/dots
+import ../rules/figures
 import ../rules/person { Person }
 import ../rules/pool { Measure, Pool }
-import ../rules/score
 import ../rules/wording
 import ./class_kitchens { ClassKitchens }
 import ./dot_chart { DotChart }
@@ -36,13 +36,14 @@ data Row { name: Text, shown: Int, imagined: Int, lost: Int, cutting: Int, clear
 Row is fields.Fields
 
 fn row_for(one: Person) -> Row {
+  (cutting, clear) = figures.means([one.figures])
   Row {
     name: one.name,
-    shown: one.areas.shown,
-    imagined: one.areas.imagined,
-    lost: one.areas.lost,
-    cutting: score.divide_rounded(one.totals.cutting, Measure.cutting.edges),
-    clear: score.divide_rounded(one.totals.clear, Measure.clear.edges),
+    shown: one.figures.shown,
+    imagined: one.figures.imagined,
+    lost: one.figures.lost,
+    cutting,
+    clear,
   }
 }
 

@@ -2,6 +2,7 @@
 import fields
 import extra/data_table
 import widgets/dialog
+import ../rules/figures
 import ../rules/logbook { Average, Entry }
 import ../rules/ride { RideNumber }
 import ../rules/wording
@@ -29,13 +30,14 @@ fn Row.name(self) -> Text { "Ride {@place}" }
 const whole_share = 10_000
 
 fn row_for(position: Int, entry: Entry) -> Row {
-  (cutting, clear) = logbook.means([entry])
+  ride = entry.figures.value
+  (cutting, clear) = figures.means([ride])
   Row {
     place: position + 1,
     ride: entry.ride,
     doors: entry.doors?.title else "not recorded",
-    imagined: whole_share * entry.imagined / entry.shown,
-    lost: whole_share * entry.lost / entry.shown,
+    imagined: whole_share * ride.imagined / ride.shown,
+    lost: whole_share * ride.lost / ride.shown,
     cutting,
     clear,
   }

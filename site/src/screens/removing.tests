@@ -1,4 +1,5 @@
 // Removing one ride from the logbook.
+import format
 import json
 import random
 import test_tabs { BrowserTab, css, open_blank_tab, role, wait }
@@ -6,6 +7,7 @@ import ../helpers {
   hands_shown, lobby_warning, logged, luck, old_logbook, play_at_three_times, play_link_by_mouse,
   rect_drawn, sentence, things_drawn, wide_wins,
 }
+import ../rules/figures { Figures }
 import ../rules/logbook { Entry, Logbook }
 import ../rules/ride { RideNumber }
 
@@ -176,7 +178,8 @@ fn has_focus_in_logbook(tab: BrowserTab) -> Bool { tab.count(css(".logbook:focus
 
 // Its edges are all as many centimeters too wide as its number.
 fn entry_of(ride: RideNumber) -> Entry {
-  Entry { ride, shown: 9, imagined: 1, lost: 0, cutting: 8 * ride, clear: 8 * ride, doors: :usual }
+  found = Figures { shown: 9, imagined: 1, lost: 0, cutting: 8 * ride, clear: 8 * ride }
+  Entry { ride, figures: format.Flat(found), doors: :usual }
 }
 
 fn save(tab: BrowserTab, entries: List<Entry>, is_heard: Bool = true) {
@@ -199,7 +202,9 @@ test "whatever is saved behind the question, heard or not, a yes takes out just 
     // Rides come and go, and one may be logged again with another result.
     var meanwhile = drawn.filter(_ => rng.below(4) > 0)
     for edit entry in meanwhile {
-      if rng.below(4) == 0 { entry.clear = -1 }
+      if rng.below(4) == 0 {
+        entry.figures = format.Flat(Figures { ..entry.figures.value, clear: -1 })
+      }
     }
 
     save(tab, meanwhile, is_heard: rng.below(2) == 0)
