@@ -2,13 +2,12 @@
 import fields
 import extra/data_table
 import ../rules/dots
-import ../rules/figures
 import ../rules/person { Person }
 import ../rules/pool { Measure, Pool }
 import ../rules/wording
 import ./class_kitchens { ClassKitchens }
 import ./dot_chart { DotChart }
-import ./length { Length }
+import ./figure_cells { Cells, FigureCell }
 import ./shows_of_hands { ShowsOfHands }
 
 pub view ClassPool(pool: Pool) {
@@ -31,43 +30,29 @@ pub view ClassPool(pool: Pool) {
   </section>
 }
 
-// Everyone in a pool was shown the same area, so sorting by areas sorts by shares.
-data Row { name: Text, shown: Int, imagined: Int, lost: Int, cutting: Int, clear: Int }
+data Row { name: Text, cells: Cells }
 Row is fields.Fields
 
+// Everyone in a pool was shown the same area, so that can be the whole, and no share is rounded.
 fn row_for(one: Person) -> Row {
-  (cutting, clear) = figures.means([one.figures])
-  Row {
-    name: one.name,
-    shown: one.figures.shown,
-    imagined: one.figures.imagined,
-    lost: one.figures.lost,
-    cutting,
-    clear,
-  }
+  Row { name: one.name, cells: Cells(one.figures, one.figures.shown) }
 }
 
 view People(people: List<Person>, label: Str) {
   live rows = people.map(row_for)
   live columns = [
     data_table.column("name", "Name", cell_class: "wrap"),
-    data_table.column("imagined", "Imagined", numeric: true),
-    data_table.column("lost", "Lost", numeric: true),
-    data_table.column("cutting", "Cutting", numeric: true),
-    data_table.column("clear", "Clear", numeric: true),
+    data_table.column("cells.imagined", "Imagined", numeric: true),
+    data_table.column("cells.lost", "Lost", numeric: true),
+    data_table.column("cells.cutting", "Cutting", numeric: true),
+    data_table.column("cells.clear", "Clear", numeric: true),
   ]
   live table =
     data_table.table(@rows, row => row.name, @columns, default_sort: "name", is_paged: false)
 
   <data_table.Table table={@table} label={label} cards={false} style.max-height="80dvh">
     view cell(row, field) {
-      match field {
-        "imagined" => "{wording.percent(row.imagined, row.shown)}"
-        "lost" => "{wording.percent(row.lost, row.shown)}"
-        "cutting" => <Length cm={row.cutting}/>
-        "clear" => <Length cm={row.clear}/>
-        else => "{row.name}"
-      }
+      if field == "name" { "{row.name}" } else { <FigureCell cells={row.cells} field={field}/> }
     }
   </data_table.Table>
 }

@@ -2,44 +2,30 @@
 import fields
 import extra/data_table
 import widgets/dialog
-import ../rules/figures
 import ../rules/logbook { Average, Entry }
 import ../rules/ride { RideNumber }
 import ../rules/wording
 import ../saved_logbook
+import ./figure_cells { Cells, FigureCell }
 import ./length { Length }
 import ./logbook_questions
 import ./shows_of_hands { ShowsOfHands }
 
-// `place` counts from the oldest entry, and changes as others are removed. The
-// shares are in hundredths of a percent, so that the table sorts them as numbers.
-data Row {
-  place: Int,
-  ride: RideNumber,
-  doors: Text,
-  imagined: Int,
-  lost: Int,
-  cutting: Int,
-  clear: Int,
-}
-
+// `place` counts from the oldest entry, and changes as others are removed.
+data Row { place: Int, ride: RideNumber, doors: Text, cells: Cells }
 Row is fields.Fields
 
 fn Row.name(self) -> Text { "Ride {@place}" }
 
+// Each ride showed another area, so the shares are compared in hundredths of a percent.
 const whole_share = 10_000
 
 fn row_for(position: Int, entry: Entry) -> Row {
-  ride = entry.figures.value
-  (cutting, clear) = figures.means([ride])
   Row {
     place: position + 1,
     ride: entry.ride,
     doors: entry.doors?.title else "not recorded",
-    imagined: whole_share * ride.imagined / ride.shown,
-    lost: whole_share * ride.lost / ride.shown,
-    cutting,
-    clear,
+    cells: Cells(entry.figures.value, whole_share),
   }
 }
 
@@ -64,10 +50,10 @@ view Rides(entries: List<Entry>) {
   live columns = [
     data_table.column("place", "Ride", width: 88),
     data_table.column("doors", "Doors", width: 160),
-    data_table.column("imagined", "Imagined", width: 108, numeric: true),
-    data_table.column("lost", "Lost", width: 96, numeric: true),
-    data_table.column("cutting", "Cutting edges", width: 144, numeric: true),
-    data_table.column("clear", "Clear edges", width: 136, numeric: true),
+    data_table.column("cells.imagined", "Imagined", width: 108, numeric: true),
+    data_table.column("cells.lost", "Lost", width: 96, numeric: true),
+    data_table.column("cells.cutting", "Cutting edges", width: 144, numeric: true),
+    data_table.column("cells.clear", "Clear edges", width: 136, numeric: true),
     data_table.actions_column("Remove", width: 100),
   ]
   live table =
@@ -82,11 +68,8 @@ view Rides(entries: List<Entry>) {
     <data_table.Table table={@table} label="Your rides" class="in-pane" style.max-height="30rem">
       view cell(row, field) {
         match field {
+          "place" => "{row.name()}"
           "doors" => "{row.doors}"
-          "imagined" => "{wording.percent(row.imagined, whole_share)}"
-          "lost" => "{wording.percent(row.lost, whole_share)}"
-          "cutting" => <Length cm={row.cutting}/>
-          "clear" => <Length cm={row.clear}/>
           "actions" => <button
             class="small"
             aria-label="Remove {row.name()}"
@@ -94,7 +77,7 @@ view Rides(entries: List<Entry>) {
           >
             "Remove"
           </button>
-          else => "{row.name()}"
+          else => <FigureCell cells={row.cells} field={field}/>
         }
       }
     </data_table.Table>
