@@ -20,14 +20,11 @@ h1 em { color: var(--brass); }
 .shaft { grid-area: shaft; place-self: center; width: min(100%, 100dvh - 24px); }
 
 .controls { grid-area: controls; display: grid; grid-template-columns: minmax(0, 1fr); gap: 1.5rem; align-content: start; justify-items: start; }
-#link-warning, #seen-warning { color: var(--brass); text-wrap: balance; }
 .settings { display: flex; flex-wrap: wrap; gap: 0.75rem 1.25rem; align-items: end; color: var(--muted-foreground); font-size: 0.9rem; }
 .settings label { margin-bottom: 0.35rem; font-weight: inherit; }
-.setting { display: grid; gap: 0.5rem; }
-.segmented { flex-wrap: wrap; }
 
 /* The offer to hand in makes the controls tall. That mustn't push the words or the elevator down. */
-.glimpses:has(#seen-warning) {
+.glimpses:has(:global(#seen-warning)) {
   grid-template-rows: none;
 
   .shaft { align-self: start; }

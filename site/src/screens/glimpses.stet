@@ -4,16 +4,13 @@ import ../art/cabin { Cabin }
 import ../art/scene { Scene }
 import ../chime
 import ../elevator
-import ../link
 import ../rules/decor { Decor }
-import ../rules/door_time { DoorTime }
 import ../rules/kitchen
 import ../rules/rect { Rect }
 import ../rules/ride { floors }
 import ../rules/things { Thing }
 import ../session
-import ./class_page { ClassLink }
-import ./hand_in { HandIn }
+import ./lobby_controls
 
 // In the lobby, the doors stand open on a kitchen that's never tested.
 const sample_view = Rect.sized(122, 34, 372, 279)
@@ -33,8 +30,9 @@ pub view Glimpses() {
     "The doors are shut"
   }
 
-  // The elevator moves on the page as the words around it change, and the player may have scrolled
-  // away from it by the time that the doors open.
+  // The scroll at the press, in `go`, isn't enough. The elevator moves on the page as the words
+  // around it change, and the player may have scrolled away from it by the time that the doors
+  // open.
   task show_cabin {
     run while elevator.visit_next_floor.running
     restart on elevator.is_in_lobby, elevator.showing is none
@@ -94,73 +92,52 @@ view Progress() {
   </p>
 }
 
+// The button and the bell are the same elements all the way up, with the lobby's parts set around
+// them. If the lobby had a button and a bell of its own, leaving it would move the focus.
 view Controls() {
-  live glimpsed = session.current.glimpsed
-  live is_moving = elevator.visit_next_floor.running
-  live is_warned = elevator.is_in_lobby and session.is_ride_seen
-  live is_link_wrong = elevator.is_in_lobby and link.is_wrong
-
-  fn go() {
-    if @glimpsed == floors { return session.start_framing() }
-    Window.scroll_into_view("cabin")
-    elevator.visit_next_floor()
-  }
-
   <div class="controls">
-    if @is_link_wrong {
-      <p id="link-warning" role="status">
-        "This link names no ride, so these kitchens are picked at random. Please check the link."
-      </p>
-    }
-    if @is_warned {
-      <p id="seen-warning" role="status">
-        "You’ve seen this ride before, so it won’t go in your logbook."
-      </p>
-    }
-    // A disabled button would lose the focus, and Space couldn't call the next floor.
-    <button
-      autofocus
-      class="primary call"
-      aria-disabled={@is_moving}
-      aria-describedby={
-        if @is_link_wrong { "link-warning" } else if @is_warned { "seen-warning" } else { none }
-      }
-      on.click={go()}
-    >
-      if @is_moving {
-        "Watch the doors"
-      } else if elevator.is_in_lobby {
-        "Start the ride"
-      } else if @glimpsed == floors {
-        "Revisit the kitchens"
-      } else {
-        "Up to floor {@glimpsed + 1}"
-      }
-    </button>
+    <lobby_controls.Warnings/>
+    <CallButton/>
     <div class="settings">
-      if elevator.is_in_lobby { <DoorTimeChooser/> }
+      if elevator.is_in_lobby { <lobby_controls.DoorTimeChooser/> }
       <label>
         <input type="checkbox" role="switch" checked={chime.is_on} on.change={chime.turn(checked)}/>
         "Bell"
       </label>
     </div>
-    if @is_warned { <HandIn/> }
-    if elevator.is_in_lobby { <ClassLink/> }
+    if elevator.is_in_lobby { <lobby_controls.ForAClass/> }
   </div>
 }
 
-view DoorTimeChooser() {
-  <div class="setting">
-    <span id="doors-label">"The doors stay open for"</span>
-    <div class="segmented" role="group" aria-labelledby="doors-label">
-      for doors in DoorTime.all {
-        <button
-          aria-pressed={doors == session.current.doors}
-          on.click={session.choose_doors(doors)}
-        >
-          {doors.title}
-        </button>
-      }
-    </div>
-  </div>
+view CallButton() {
+  live glimpsed = session.current.glimpsed
+  live is_moving = elevator.visit_next_floor.running
+
+  fn go() {
+    if @glimpsed == floors { return session.start_framing() }
+
+    // A press while the elevator is moving changes nothing that `show_cabin` follows, and it too
+    // should bring the doorway back into view.
+    Window.scroll_into_view("cabin")
+    elevator.visit_next_floor()
+  }
+
+  // A disabled button would lose the focus, and Space couldn't call the next floor.
+  <button
+    autofocus
+    class="primary call"
+    aria-disabled={@is_moving}
+    aria-describedby={lobby_controls.warnings.first()?.id}
+    on.click={go()}
+  >
+    if @is_moving {
+      "Watch the doors"
+    } else if @glimpsed == 0 {
+      "Start the ride"
+    } else if @glimpsed == floors {
+      "Revisit the kitchens"
+    } else {
+      "Up to floor {@glimpsed + 1}"
+    }
+  </button>
 }

@@ -48,6 +48,14 @@ test "pressing the button again on the way doesn't skip a floor" {
   expect tab.is_focused("Up to floor 2")
 }
 
+test "leaving the lobby doesn't move the focus" {
+  tab = open_ride(1)
+  tab.click("Start the ride")
+  tab.focus("Bell")
+  wait(1s)
+  expect tab.is_visible("Floor 1 of 4") and tab.is_focused("Bell")
+}
+
 test "a glimpse waits while the tab is hidden" {
   tab = open_ride(1)
   tab.click("Start the ride")

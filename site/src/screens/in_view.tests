@@ -57,6 +57,18 @@ test "in a short window, the whole doorway shows on every floor, however it's ca
   }
 }
 
+test "a press while the doors are open brings the doorway back" {
+  set_time_limit(120s)
+  visit = Visit { width: 320, height: 200 }
+  tab = visit.open()
+  call_floor(tab, :enter)
+  expect becomes_true(4s, () => kitchens_showing(tab) == 1)
+  tab.scroll_by(css("main"), 0.0, 600.0)
+  expect tab.bounding_box(css(".jamb")).y < 0.0
+  tab.press("enter")
+  expect visit.stays_whole(tab)
+}
+
 test "in any window, the whole doorway shows, wherever the page was before the doors opened" {
   set_time_limit(120s)
   var rng = random.new(each(0..16))
