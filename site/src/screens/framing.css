@@ -55,7 +55,8 @@ small { display: block; color: var(--muted-foreground); }
   .stage { justify-self: center; width: min(100%, (100dvh - 40px) * 560 / 336); }
 }
 
-/* On a phone that's on its side, the words go beside the room, unless they would squeeze it. */
+/* On a phone that's on its side, the words go beside the room, unless they would squeeze it. Their
+   14rem, the gap and the padding come to about 17.5rem, so from 35rem up the room has half the width. */
 @media (max-height: 520px) and (min-width: 35rem) and (orientation: landscape) {
   .framing {
     grid-template: "stage words" 1fr "stage controls" 1fr / minmax(0, calc((100dvh - 2.5rem) * 560 / 336)) 14rem;

@@ -31,7 +31,9 @@ h1 em { color: var(--brass); }
   .controls { row-gap: 0.9rem; }
 }
 
-/* Large words leave no room for the elevator beside them, even in a wide window. */
+/* Large words leave no room for the elevator beside them, even in a wide window. Their column is at
+   least 17rem, so under 40rem it takes nearly half the width. That only matters at font sizes over
+   19, where 40rem is more than 760px. test/doorway_size.mjs checks what's left for the doorway. */
 @media (max-width: 760px), (width < 40rem) {
   .glimpses {
     grid-template: "words" auto "shaft" auto "controls" auto / minmax(0, max(32rem, 512px));
@@ -48,6 +50,8 @@ h1 em { color: var(--brass); }
   .controls { justify-items: center; gap: 1rem; }
 }
 
+/* On a phone that's on its side, the words go beside the elevator, and get at most 44vw. At 18rem
+   that's 8rem, or about the width of their longest word. With less, they'd overlap the doorway. */
 @media (max-height: 520px) and (min-width: 18rem) and (orientation: landscape) {
   .glimpses {
     grid-template: "words shaft" auto "controls shaft" auto / minmax(0, min(24rem, 44vw)) minmax(0, calc(100dvh - 24px));

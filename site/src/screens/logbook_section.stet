@@ -47,6 +47,9 @@ pub view LogbookSection() {
 
 view Rides(entries: List<Entry>) {
   live rows = List.filled_by(entries.size, i => row_for(i, entries[i]))
+
+  // These widths total 832 pixels. If that changes, so must the 854 in logbook_section.css, and
+  // the widths that test/remove_in_view.mjs tries.
   live columns = [
     data_table.column("place", "Ride", width: 88),
     data_table.column("doors", "Doors", width: 160),
