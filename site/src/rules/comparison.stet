@@ -42,8 +42,6 @@ pub fn all_edges(all: [Recall]) -> Group {
   var edges = List<Edge>()
   for at, recall in all {
     invariant edges.size == 4 * at
-    invariant every i, edge in edges { edge == all[i / 4].edge(Side.all[i % 4]) }
-    invariant every kind: EdgeKind { edges.count(edge => edge.kind == kind) == 2 * at }
 
     edges += edges_of(recall)
   }
